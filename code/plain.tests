@@ -1,0 +1,26 @@
+// Slow and obvious ways to work with cells, one at a time, for tests to compare against.
+
+import random
+import ./matrix { Cells, groups, page_bytes }
+
+pub fn is_one(cells: [u8], cell: Int) -> Bool { ((cells[cell / 8] >> (cell % 8)) & 1) == 1 }
+
+pub fn flip(edit cells: Cells, cell: Int) { cells[cell / 8] ^= u8(1) << (cell % 8) }
+
+pub fn random_cells(seed: Int) -> Cells {
+  var rng = random.new(seed), cells = [u8(0); page_bytes]
+  cells.copy_from(rng.bytes(page_bytes))
+  cells
+}
+
+pub fn failed_checks(cells: Cells) -> Int {
+  var count = 0
+  for links in groups {
+    for k in 0..64 {
+      ones = links.count(link => is_one(cells, link.word * 64 + (k + link.turn) % 64))
+      if ones % 2 != k % 2 { count += 1 }
+    }
+  }
+
+  count
+}
