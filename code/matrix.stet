@@ -26,7 +26,7 @@ const checks_per_payload_cell = 4
 pub type Cells = [u8; page_bytes]
 
 pub type Word = Int where 0 <= it < word_count
-type Turn = Int where 0 <= it < 64
+pub type Turn = Int where 0 <= it < 64
 
 // Check k of a group covers cell `(k + turn) % 64` of this word.
 pub data Link { word: Word, turn: Turn }

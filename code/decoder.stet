@@ -1,0 +1,129 @@
+// Repairs the cells that are least sure, by layered min-sum decoding.
+//
+// Each check advises each of its cells on what the others imply, as firmly as the weakest of those
+// others allows. A cell's belief is its confidence plus all of its advice, so weak cells give way
+// first. The 64 checks of a group run side by side, one in each byte of a vector.
+
+import masks
+import ./matrix { Cells, Link, Turn, groups, odd_checks, word_count }
+import ./parity
+
+pub const max_confidence = 31
+
+// A cell is in at most four checks, so no belief is beyond 31 + 4 * 24 = 127 either way. That's why
+// the wrapping sums below, which are one instruction each, never do wrap.
+const max_advice = 24
+
+// Min-sum overstates what a check knows, so this is taken off its advice.
+const discount = 2
+
+const max_sweeps = 60
+
+// How many sweeps in a row may bring no progress before another read is the better bet.
+const patience = 6
+
+// A number for each cell of a word. It's positive for a 0 and negative for a 1, and its size is
+// four times the natural log of the odds.
+pub type Lanes = [i8; 64]
+
+// None of these may be beyond `max_confidence` either way.
+pub type Confidences = [Lanes; word_count]
+
+// Working memory, which is kept so that a page needn't allocate its own.
+pub type Decoder { beliefs: Box<Beliefs>, advice: List<List<Lanes>> }
+
+// A word's beliefs stay at the turn of the last group that used them. They're stored twice over, so
+// that a load from partway along rotates them.
+type Beliefs { doubled: [[i8; 128]; word_count], turns: [Turn; word_count] }
+
+pub fn Decoder.new() -> Decoder {
+  Decoder {
+    beliefs: Box.of(Beliefs { doubled: [[0; 128]; word_count], turns: [0; word_count] }),
+    advice: groups.map(links => List.filled(links.size, [i8(0); 64])),
+  }
+}
+
+// Returns cells that pass every check, or none if it can't find any.
+pub fn Decoder.repair(edit self, confidences: Confidences) -> Cells? {
+  @start(confidences)
+  var fewest_failed = matrix.check_count, idle_sweeps = 0
+  for _ in 0..max_sweeps {
+    for group, links in groups { @beliefs.consult(links, edit @advice[group]) }
+    cells = @beliefs.likeliest_cells()
+    failed = parity.failed_checks(cells)
+    if failed == 0 { return cells }
+
+    idle_sweeps = if failed < fewest_failed { 0 } else { idle_sweeps + 1 }
+    fewest_failed = min(fewest_failed, failed)
+    if idle_sweeps == patience { break }
+  }
+
+  none
+}
+
+simd fn Decoder.start(edit self, confidences: Confidences) {
+  for word in 0..word_count { @beliefs.store(Link { word, turn: 0 }, confidences[word]) }
+  for edit given in @advice { given.fill([0; 64]) }
+}
+
+// Replaces the advice that one group of checks gave last time.
+simd fn Beliefs.consult(edit self, links: [Link], edit advice: [Lanes]) {
+  require advice.size == links.size
+
+  // A check's sign is negative if its cells' beliefs fail it.
+  var signs = [i8(0); 64]
+  var weakest = [u8(max_advice + discount); 64], second = [u8(max_advice + discount); 64]
+  for k in 0..64 {
+    signs[k] = if ((odd_checks >> k) & 1) == 1 { -1 } else { 0 }
+  }
+
+  // Between the two loops, `advice` holds what each cell believes without this group's help.
+  for at, link in links {
+    var own = @load(link)
+    for k in 0..64 { own[k] = own[k] -% advice[at][k] }
+    for k in 0..64 {
+      signs[k] ^= own[k]
+      second[k] = min(second[k], max(weakest[k], own[k].abs()))
+      weakest[k] = min(weakest[k], own[k].abs())
+    }
+
+    for k in 0..64 { advice[at][k] = own[k] }
+  }
+
+  for at, link in links {
+    var belief = [i8(0); 64], given = [i8(0); 64]
+    for k in 0..64 { belief[k] = advice[at][k] }
+    for k in 0..64 {
+      weakest_other = if belief[k].abs() == weakest[k] { second[k] } else { weakest[k] }
+      strength = i8.wrap(weakest_other.saturating_sub(discount))
+      given[k] = if (signs[k] ^ belief[k]) < 0 { 0 -% strength } else { strength }
+      belief[k] = belief[k] +% given[k]
+    }
+
+    for k in 0..64 { advice[at][k] = given[k] }
+    @store(link, belief)
+  }
+}
+
+inline fn Beliefs.load(self, link: Link) -> Lanes {
+  start = (link.turn - @turns[link.word]) & 63
+  var lanes = [i8(0); 64]
+  for k in 0..64 { lanes[k] = @doubled[link.word][start + k] }
+  lanes
+}
+
+inline fn Beliefs.store(edit self, link: Link, lanes: Lanes) {
+  @turns[link.word] = link.turn
+  for k in 0..64 { @doubled[link.word][k] = lanes[k] }
+  for k in 0..64 { @doubled[link.word][64 + k] = lanes[k] }
+}
+
+simd fn Beliefs.likeliest_cells(self) -> Cells {
+  var cells = [u8(0); matrix.page_bytes]
+  for word in 0..word_count {
+    ones = masks.bitmask_x64(k => @doubled[word][k] < 0)
+    cells.store_le64(word * 8, ones.rotate_left(@turns[word]))
+  }
+
+  cells
+}
