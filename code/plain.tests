@@ -24,3 +24,7 @@ pub fn failed_checks(cells: Cells) -> Int {
 
   count
 }
+
+pub fn differences(one: Cells, other: Cells) -> Int {
+  List.filled_by(page_bytes, at => (one[at] ^ other[at]).count_ones()).sum()
+}
