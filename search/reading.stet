@@ -1,0 +1,24 @@
+// What one read says about its threshold, without knowing the data.
+
+import /code/matrix { Cells, cell_count, check_count, word_count }
+import /code/parity
+import /flash { Threshold }
+
+pub type CheckCount = Int where 0 <= it <= check_count
+pub type CellCount = Int where 0 <= it <= cell_count
+
+// `ones` is the number of cells whose voltage was below the threshold.
+pub data Reading { threshold: Threshold, failed_checks: CheckCount, ones: CellCount }
+
+pub simd fn Reading.new(threshold: Threshold, cells: Cells) -> Reading {
+  var ones = 0
+  for word in 0..word_count { ones += cells.load_le64(word * 8).count_ones() }
+  Reading { threshold, failed_checks: parity.failed_checks(cells), ones }
+}
+
+// Returns the reading that failed the fewest checks, or the earliest of those that tie.
+pub fn best(readings: [Reading]) -> Reading {
+  require not readings.is_empty()
+
+  readings.min_by(reading => reading.failed_checks) else panic("there's at least one reading")
+}
