@@ -1,0 +1,112 @@
+// Chooses the threshold for a page's next read.
+//
+// The reads so far leave gaps of unread thresholds, and the next read splits one of those. That's
+// what keeps a threshold from being read twice, whatever the floating-point estimates say.
+
+import /code/matrix { cell_count }
+import /flash { Threshold }
+import ./reading { CellCount, Reading }
+import ./valley { Valley }
+
+// How far to move from a known read, as an offset. Each such move multiplies the odds by about 6.
+const stride = 0.9
+
+// A gap with fewer cells can't hide a valley, since the reads at its ends would have shown it.
+const least_hiding_cells = cell_count / 32
+
+// The thresholds strictly between two ends.
+data Gap { low: End, high: End } where low.threshold + 1 < high.threshold
+
+// A reading, or one that's imagined just outside the chip's range.
+data End { threshold: Int, ones: CellCount } where -1 <= threshold <= 256
+
+// Returns none only when every threshold has been read.
+pub fn next_threshold(readings: [Reading], valley: Valley?) -> Threshold? {
+  claim if result is some(next) {
+    every reading in readings { reading.threshold != next }
+  }
+
+  gaps = unread_gaps(readings)
+  if valley is some(known) {
+    gap = try gaps.max_by(candidate => candidate.gain(known))
+    return gap.threshold_for(known.ones_at(gap.aim(known)))
+  }
+
+  // The checks say nothing yet, but the valley is usually where half of the cells read as ones.
+  if gaps.first_where(candidate => candidate.hides_middle()) is some(gap) {
+    return gap.threshold_for(F64(cell_count / 2))
+  }
+
+  // It wasn't there, so try the gap with the most room for one.
+  gap = try gaps.max_by(candidate => candidate.width() * (candidate.cells() + 1))
+  gap.threshold_at(0.5)
+}
+
+fn unread_gaps(readings: [Reading]) -> List<Gap> {
+  claim every gap in result { gap.is_unread(readings) }
+
+  var gaps = List<Gap>()
+  if gap_above(End { threshold: -1, ones: 0 }, readings) is some(gap) { gaps.push(gap) }
+  for reading in readings {
+    if gap_above(End(reading), readings) is some(gap) { gaps.push(gap) }
+  }
+
+  gaps
+}
+
+fn gap_above(low: End, readings: [Reading]) -> Gap? {
+  claim if result is some(gap) { gap.is_unread(readings) }
+
+  var high = End { threshold: 256, ones: cell_count }
+  for reading in readings {
+    if low.threshold < reading.threshold < high.threshold { high = End(reading) }
+  }
+
+  if low.threshold + 1 < high.threshold { Gap { low, high } } else { none }
+}
+
+fn End.new(reading: Reading) -> End { End { threshold: reading.threshold, ones: reading.ones } }
+
+spec fn Gap.is_unread(self, readings: [Reading]) -> Bool {
+  every reading in readings { not (@low.threshold < reading.threshold < @high.threshold) }
+}
+
+fn Gap.width(self) -> Int { @high.threshold - @low.threshold }
+
+// Noise can give the higher end fewer ones, and the gap then counts as empty.
+fn Gap.cells(self) -> Int { max(@high.ones - @low.ones, 0) }
+
+fn Gap.hides_middle(self) -> Bool {
+  @low.ones <= cell_count / 2 <= @high.ones and @cells() >= least_hiding_cells
+}
+
+// The offset that's nearest to the valley's bottom, while a stride clear of both ends.
+fn Gap.aim(self, valley: Valley) -> F64 {
+  (low, high) = (valley.offset(@low.ones) + stride, valley.offset(@high.ones) - stride)
+  if low < high { F64(0).clamp(low, high) } else { (low + high) / 2.0 }
+}
+
+// How much a read at this gap's aim would tell about the data.
+fn Gap.gain(self, valley: Valley) -> F64 {
+  if @cells() == 0 { return 0.0 }
+  (low, split, high) = (valley.offset(@low.ones), @aim(valley), valley.offset(@high.ones))
+  doubt(low, high) - doubt(low, split) - doubt(split, high)
+}
+
+// The entropy of the cells between two offsets, in units that are the same all along a valley.
+fn doubt(low: F64, high: F64) -> F64 {
+  (charged, erased) = (high.exp() - low.exp(), (-low).exp() - (-high).exp())
+  charged * (1.0 + erased / charged).ln() + erased * (1.0 + charged / erased).ln()
+}
+
+// The threshold that would find this many ones, if the gap's cells were evenly spread.
+fn Gap.threshold_for(self, ones: F64) -> Threshold {
+  @threshold_at(if @cells() == 0 { 0.5 } else { (ones - F64(@low.ones)) / F64(@cells()) })
+}
+
+// The unread threshold that's nearest to this share of the way across.
+fn Gap.threshold_at(self, share: F64) -> Threshold {
+  claim @low.threshold < result < @high.threshold
+
+  u8(@low.threshold + (share * F64(@width())).round().to_int_clamped(1, @width() - 1))
+}
