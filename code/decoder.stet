@@ -8,11 +8,11 @@ import masks
 import ./matrix { Cells, Link, Turn, groups, odd_checks, word_count }
 import ./parity
 
-pub const max_confidence = 31
+pub const max_confidence = 27
 
-// A cell is in at most four checks, so no belief is beyond 31 + 4 * 24 = 127 either way. That's why
+// A cell is in at most four checks, so no belief is beyond 27 + 4 * 25 = 127 either way. That's why
 // the wrapping sums below, which are one instruction each, never do wrap.
-const max_advice = 24
+const max_advice = 25
 
 // Min-sum overstates what a check knows, so this is taken off its advice.
 const discount = 2
@@ -20,7 +20,7 @@ const discount = 2
 const max_sweeps = 60
 
 // How many sweeps in a row may bring no progress before another read is the better bet.
-const patience = 6
+const patience = 8
 
 // A number for each cell of a word. It's positive for a 0 and negative for a 1, and its size is
 // four times the natural log of the odds.
@@ -72,7 +72,7 @@ simd fn Beliefs.consult(edit self, links: [Link], edit advice: [Lanes]) {
 
   // A check's sign is negative if its cells' beliefs fail it.
   var signs = [i8(0); 64]
-  var weakest = [u8(max_advice + discount); 64], second = [u8(max_advice + discount); 64]
+  var weakest = [u8.max_value(); 64], second = [u8.max_value(); 64]
   for k in 0..64 {
     signs[k] = if ((odd_checks >> k) & 1) == 1 { -1 } else { 0 }
   }
@@ -91,11 +91,12 @@ simd fn Beliefs.consult(edit self, links: [Link], edit advice: [Lanes]) {
   }
 
   for at, link in links {
+    limit = advice_limit(link)
     var belief = [i8(0); 64], given = [i8(0); 64]
     for k in 0..64 { belief[k] = advice[at][k] }
     for k in 0..64 {
       weakest_other = if belief[k].abs() == weakest[k] { second[k] } else { weakest[k] }
-      strength = i8.wrap(weakest_other.saturating_sub(discount))
+      strength = i8(min(weakest_other.saturating_sub(discount), limit))
       given[k] = if (signs[k] ^ belief[k]) < 0 { 0 -% strength } else { strength }
       belief[k] = belief[k] +% given[k]
     }
@@ -103,6 +104,12 @@ simd fn Beliefs.consult(edit self, links: [Link], edit advice: [Lanes]) {
     for k in 0..64 { advice[at][k] = given[k] }
     @store(link, belief)
   }
+}
+
+// A cell of the parity staircase is in only two checks, so each may advise it twice as firmly.
+// Otherwise a run of wrong ones could back each other up against the right checks at its ends.
+inline fn advice_limit(link: Link) -> u8 {
+  if link.word > matrix.payload_words { 2 * max_advice } else { max_advice }
 }
 
 inline fn Beliefs.load(self, link: Link) -> Lanes {

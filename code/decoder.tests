@@ -42,13 +42,21 @@ test "a wrong cell gives way however sure it is, even in the parity" {
   expect decoder.repair(confidences) == cells
 }
 
+test "a run of wrong cells in the parity staircase gives way" {
+  cells = valid_cells(1)
+  var confidences = damaged(cells, max_confidence, 0, 0, 1), decoder = Decoder()
+  for word in 530..533 { confidences[word][7] *= -1 }
+  expect decoder.repair(confidences) == cells
+}
+
 // One sweep of textbook offset min-sum, a check at a time, in numbers that can't wrap.
 fn plain_sweep(edit beliefs: [Int], edit advice: [List<Int>]) {
   for check, edit given in advice {
     cells = groups[check / 64].map(link => link.word * 64 + (check + link.turn) % 64)
     own = List.filled_by(cells.size, at => beliefs[cells[at]] - given[at])
     for at, cell in cells {
-      var sign = if check % 2 == 1 { -1 } else { 1 }, strength = 24
+      var sign = if check % 2 == 1 { -1 } else { 1 }
+      var strength = if cell / 64 > 513 { 50 } else { 25 }
       for other, belief in own {
         if other == at { continue }
         if belief < 0 { sign = -sign }

@@ -38,6 +38,6 @@ test "confidences stay in the decoder's range when reads contradict each other" 
   readings = [Reading { threshold: 0, failed_checks: 4, ones: 18_000 }] + others
   snapshots = List.filled_by(readings.size, seed => plain.random_cells(seed))
   for lanes in combined(readings, snapshots) {
-    expect lanes.all(confidence => confidence.abs() <= 31)
+    expect lanes.all(confidence => confidence.abs() <= 27)
   }
 }

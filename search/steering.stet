@@ -5,11 +5,11 @@
 
 import /code/matrix { cell_count }
 import /flash { Threshold }
-import ./reading { CellCount, Reading }
+import ./reading { CellCount, Reading, best }
 import ./valley { Valley }
 
-// How far to move from a known read, as an offset. Each such move multiplies the odds by about 6.
-const stride = 0.9
+// How far to move from a known read, as an offset. Each such move multiplies the odds by about 5.
+const stride = 0.8
 
 // A gap with fewer cells can't hide a valley, since the reads at its ends would have shown it.
 const least_hiding_cells = cell_count / 32
@@ -29,17 +29,32 @@ pub fn next_threshold(readings: [Reading], valley: Valley?) -> Threshold? {
   gaps = unread_gaps(readings)
   if valley is some(known) {
     gap = try gaps.max_by(candidate => candidate.gain(known))
-    return gap.threshold_for(known.ones_at(gap.aim(known)))
+    return gap.threshold_at(gap.share_at(known, gap.aim(known)))
   }
 
   // The checks say nothing yet, but the valley is usually where half of the cells read as ones.
   if gaps.first_where(candidate => candidate.hides_middle()) is some(gap) {
-    return gap.threshold_for(F64(cell_count / 2))
+    return gap.threshold_at(gap.share_below(F64(cell_count / 2)))
   }
 
   // It wasn't there, so try the gap with the most room for one.
   gap = try gaps.max_by(candidate => candidate.width() * (candidate.cells() + 1))
   gap.threshold_at(0.5)
+}
+
+// Returns the threshold at the valley's bottom if there's a read on each side of that, and
+// otherwise the best one that was read. A page is often repaired from two reads on opposite slopes,
+// and if either were remembered, the next page would need two as well.
+pub fn best_threshold(readings: [Reading], valley: Valley) -> Threshold {
+  require not readings.is_empty()
+
+  gaps = unread_gaps(readings)
+  gap = gaps.first_where(candidate => candidate.brackets(valley))
+    else return best(readings).threshold
+  u8(
+    gap.low.threshold
+      + (gap.share_at(valley, 0.0) * F64(gap.width())).round().to_int_clamped(0, gap.width())
+  )
 }
 
 fn unread_gaps(readings: [Reading]) -> List<Gap> {
@@ -80,6 +95,11 @@ fn Gap.hides_middle(self) -> Bool {
   @low.ones <= cell_count / 2 <= @high.ones and @cells() >= least_hiding_cells
 }
 
+fn Gap.brackets(self, valley: Valley) -> Bool {
+  are_ends_real = @low.threshold >= 0 and @high.threshold <= 255
+  are_ends_real and F64(@low.ones) <= valley.center <= F64(@high.ones)
+}
+
 // The offset that's nearest to the valley's bottom, while a stride clear of both ends.
 fn Gap.aim(self, valley: Valley) -> F64 {
   (low, high) = (valley.offset(@low.ones) + stride, valley.offset(@high.ones) - stride)
@@ -99,10 +119,17 @@ fn doubt(low: F64, high: F64) -> F64 {
   charged * (1.0 + erased / charged).ln() + erased * (1.0 + charged / erased).ln()
 }
 
-// The threshold that would find this many ones, if the gap's cells were evenly spread.
-fn Gap.threshold_for(self, ones: F64) -> Threshold {
-  @threshold_at(if @cells() == 0 { 0.5 } else { (ones - F64(@low.ones)) / F64(@cells()) })
+// How far across the gap an offset lies. Supposing that its cells are evenly spread falls short,
+// since they thin out near the valley, and supposing that of its offsets goes too far. This is in
+// between.
+fn Gap.share_at(self, valley: Valley, offset: F64) -> F64 {
+  if @cells() == 0 { return 0.5 }
+  (low, high) = (valley.offset(@low.ones), valley.offset(@high.ones))
+  (@share_below(valley.ones_at(offset)) + (offset - low) / (high - low)) / 2.0
 }
+
+// The share of the gap's cells that lie below a read with this many ones.
+fn Gap.share_below(self, ones: F64) -> F64 { (ones - F64(@low.ones)) / F64(@cells()) }
 
 // The unread threshold that's nearest to this share of the way across.
 fn Gap.threshold_at(self, share: F64) -> Threshold {

@@ -1,0 +1,179 @@
+import random
+import ./card { Card, Level, Physics, usual_threshold }
+import ./code/parity
+import ./code/plain
+
+fn photo(address: Address) -> List<u8> {
+  var rng = random.new(address)
+  rng.bytes(data_bytes)
+}
+
+// A card that has had eight pages for this many days.
+fn card_after(days: u32, seed: Int = 1, physics: Physics = Physics {}) -> Card {
+  var faded = Card(seed, physics)
+  for address in 0..8 {
+    faded.write(u64(address), encode(u64(address), photo(u64(address))))
+  }
+
+  faded.leave_in_drawer(days)
+  faded
+}
+
+test "a new page takes one read" with Flash = card_after(0) {
+  var reader = Reader(usual_threshold)
+  recovered = reader.recover(0, age_days: 0, budget: 1)
+  expect recovered.data == photo(0) and recovered.threshold == usual_threshold
+}
+
+type Age = u32 where it <= 3650
+
+test "a page of up to ten years comes back within ten reads" (seed: Int, days: Age) {
+  var faded = card_after(days, seed), reader = Reader(usual_threshold)
+  with Flash = edit faded { expect reader.recover(0, days, budget: 10).data == photo(0) }
+}
+
+test "a recovery reports its reads, and remembers the valley" with Flash = card_after(3650) {
+  var reader = Reader(usual_threshold)
+  recovered = reader.recover(0, age_days: 3650, budget: 10)
+  expect recovered.data == photo(0)
+  expect recovered.readings.map(taken => taken.threshold)
+    == Flash.read.calls.map(call => call.args.threshold)
+
+  // After ten years, the card's two curves cross at about 94.
+  expect 91 <= recovered.threshold <= 97
+  expect reader.memory.get(3650) == recovered.threshold
+}
+
+test "after one rescue, pages of a similar age take one read" with Flash = card_after(730) {
+  var reader = Reader(usual_threshold)
+  expect reader.recover(0, age_days: 730, budget: 10).readings.size > 1
+  for address in 1..8 {
+    expect reader.recover(u64(address), age_days: 700, budget: 1).data == photo(u64(address))
+  }
+}
+
+test "a misleading memory only costs reads" (remembered: Threshold) with Flash = card_after(1825) {
+  var reader = Reader(usual_threshold)
+  reader.memory.remember(1825, remembered)
+  expect reader.recover(0, age_days: 1825, budget: 8).data == photo(0)
+}
+
+test "a hopeless page uses exactly its budget, and teaches nothing"
+    with Flash = card_after(100_000) {
+  budget = each(0, 1, 2, 12)
+  var reader = Reader(usual_threshold)
+  reader.memory.remember(100_000, 90)
+  before = copy reader.memory
+  expect reader.recover(0, age_days: 100_000, budget) fails Unrecovered {
+    reason: :budget_spent,
+    ..,
+  }
+
+  expect Flash.read.calls.size == budget
+  expect reader.memory == before
+}
+
+test "a huge budget ends when each threshold has been read once" with Flash = card_after(100_000) {
+  var reader = Reader(usual_threshold)
+  expect reader.recover(0, age_days: 100_000, budget: 1 << 40) fails Unrecovered {
+    reason: :every_threshold_tried,
+    ..,
+  }
+
+  expect Flash.read.calls.map(call => Int(call.args.threshold)).sorted()
+    == List.filled_by(256, at => at)
+}
+
+// A card that gives the same badly damaged cells twice, and is then pulled out.
+type PulledCard { reads_left: Size = 2 }
+
+PulledCard is Flash {
+  fn read(edit self, address: Address, _threshold: Threshold, edit cells: Cells) -> Flash.read {
+    // Even a faulty read leaves perfect cells behind, which mustn't be trusted.
+    cells = encode(address, photo(address))
+    if @reads_left == 0 { return :fault }
+    @reads_left -= 1
+    for cell in 0..matrix.cell_count by 53 { plain.flip(edit cells, cell) }
+    :done
+  }
+}
+
+test "a fault ends a recovery that had found the valley, and teaches nothing"
+    with Flash = PulledCard {} {
+  var reader = Reader(usual_threshold)
+  expect reader.recover(0, age_days: 3650, budget: 10) fails Unrecovered {
+    reason: :flash_fault,
+    ..,
+  }
+
+  expect Flash.read.calls.size == 3
+  expect reader.memory == Memory(usual_threshold)
+}
+
+test "a page with sound parity is refused if it was altered, or belongs elsewhere" {
+  var altered = encode(0, photo(0))
+  plain.flip(edit altered, 5)
+  parity.fill(edit altered)
+
+  var fresh = Card(seed: 1), reader = Reader(usual_threshold)
+  fresh.write(0, each(altered, encode(1, photo(0))))
+  fresh.leave_in_drawer(each(u32(0), 365))
+  with Flash = edit fresh {
+    expect reader.recover(0, age_days: 0, budget: 6) fails Unrecovered { reason: :budget_spent, .. }
+  }
+
+  expect reader.memory == Memory(usual_threshold)
+}
+
+test "an erased or fully charged page isn't taken for data" {
+  var blank = Card(seed: 1), reader = Reader(usual_threshold)
+  blank.write(0, [each(u8(0), 0xff); matrix.page_bytes])
+  with Flash = edit blank {
+    expect reader.recover(0, age_days: 0, budget: 12) fails Unrecovered {
+      reason: :budget_spent,
+      ..,
+    }
+  }
+}
+
+test "a page is found even if its data undoes the scrambling, and leaves its cells lopsided" {
+  data = copy encode(0, [each(u8(0), 0x01, 0x1f, 0xff); data_bytes])[..data_bytes]
+  var faded = Card(seed: 1), reader = Reader(usual_threshold)
+  faded.write(0, encode(0, data))
+  faded.leave_in_drawer(1825)
+  with Flash = edit faded {
+    expect reader.recover(0, age_days: 1825, budget: 20).data == data
+  }
+}
+
+test "it needs no knowledge of a chip's voltages" {
+  (erased, charged) = each(
+    (steady(20.0, 2.5), steady(32.0, 2.5)),
+    (steady(190.0, 8.0), steady(228.0, 8.0)),
+    (steady(60.0, 24.0), steady(135.0, 8.0)),
+    (steady(50.0, 8.0), steady(125.0, 24.0)),
+    (steady(10.0, 40.0), steady(200.0, 40.0)),
+  )
+
+  var other = card_after(0, physics: Physics { erased, charged, read_noise: 0.5 })
+  var reader = Reader(usual_threshold)
+  with Flash = edit other {
+    expect reader.recover(0, age_days: 0, budget: 10).data == photo(0)
+  }
+}
+
+fn steady(voltage: F64, spread: F64) -> Level {
+  Level { voltage, spread, drift: 0.0, widening: 0.0 }
+}
+
+test "a failure says why in words" {
+  readings: List<Reading> = [Reading { threshold: 128, failed_checks: 2000, ones: 0 }]
+  (reason, words) = each(
+    (Reason.budget_spent, "the page wasn't recovered within its budget of 1 read"),
+    (Reason.every_threshold_tried, "the page wasn't recovered, though every threshold was tried"),
+    (Reason.flash_fault, "the flash reported a fault after 1 read"),
+  )
+
+  failure = Unrecovered { reason, readings }
+  expect "{failure}" == words
+}
