@@ -9,11 +9,15 @@ import math { pi }
 import /code/matrix { cell_count, check_count }
 import ./reading { Reading, best }
 
-// Nonsense fails half of the checks, give or take this many.
+// Nonsense fails half of the checks, give or take `check_noise`.
+const nonsense_failures = F64(check_count / 2)
 const check_noise = 32
 
 // A read that fails more than this can't be told from nonsense. About 4% of its cells are wrong.
-const most_telling_failures = check_count / 2 - 4 * check_noise
+const faint_failures = check_count / 2 - 4 * check_noise
+
+// Nonsense gets down to `faint_failures` by luck now and then, but not to this.
+const clear_failures = check_count / 2 - 6 * check_noise
 
 const cells_per_check = F64(matrix.groups.sum(links => links.size)) / F64(matrix.group_count)
 
@@ -30,7 +34,7 @@ pub fn estimate(readings: [Reading]) -> Valley? {
   require not readings.is_empty()
 
   nearest = best(readings)
-  if nearest.failed_checks > most_telling_failures { return none }
+  if nearest.failed_checks > faint_failures { return none }
 
   // The valleys that would give the best reading its errors lie on a half circle around it. At
   // least one error is supposed, since a floor of 0 would make every offset infinite.
@@ -40,7 +44,9 @@ pub fn estimate(readings: [Reading]) -> Valley? {
     Valley { center: F64(nearest.ones) + errors * angle.cos(), floor: errors * angle.sin() }
   })
 
-  candidates.min_by(candidate => candidate.misfit(readings))
+  likeliest = try candidates.min_by(candidate => candidate.misfit(readings) + candidate.imbalance())
+  is_believable = nearest.failed_checks <= clear_failures or likeliest.beats_luck(readings)
+  if is_believable { likeliest } else { none }
 }
 
 // How far above the bottom a read with this many ones was.
@@ -49,27 +55,36 @@ pub fn Valley.offset(self, ones: Int) -> F64 { ((F64(ones) - @center) / @floor).
 pub fn Valley.ones_at(self, offset: F64) -> F64 { @center + @floor * offset.sinh() }
 
 fn Valley.misfit(self, readings: [Reading]) -> F64 {
-  // One reading can't say which side the valley is on, so the middle of the page is favored. The
-  // log keeps that mild, and lets the failed checks overrule it if the data is lopsided after all.
-  imbalance = (@center - F64(cell_count / 2)) / balance_noise
-  var total = 2.0 * (1.0 + imbalance * imbalance).ln()
-  for reading in readings {
-    excess = F64(reading.ones) - @center
-    expected = failures_from((@floor * @floor + excess * excess).sqrt())
-    total += ((F64(reading.failed_checks) - expected) / F64(check_noise)).powi(2)
-  }
+  math.sum_of(readings, taken => {
+    surprise(taken.failed_checks, failures_from(@floor.hypot(F64(taken.ones) - @center)))
+  })
+}
 
-  total
+// One reading can't say which side the valley is on, so the middle of the page is favored. The log
+// keeps that mild, and lets the failed checks overrule it if the data is lopsided after all.
+fn Valley.imbalance(self) -> F64 {
+  2.0 * (1.0 + ((@center - F64(cell_count / 2)) / balance_noise).powi(2)).ln()
+}
+
+// A faint valley is dropped if the reads around it don't bear it out, or one lucky read would draw
+// the whole budget to the wrong place.
+fn Valley.beats_luck(self, readings: [Reading]) -> Bool {
+  as_nonsense = math.sum_of(readings, taken => surprise(taken.failed_checks, nonsense_failures))
+  as_nonsense - @misfit(readings) >= surprise(faint_failures, nonsense_failures)
+}
+
+fn surprise(failed_checks: Int, expected: F64) -> F64 {
+  ((F64(failed_checks) - expected) / F64(check_noise)).powi(2)
 }
 
 // How many checks this many wrong cells fail on average. A check fails if it has an odd number.
 fn failures_from(errors: F64) -> F64 {
   agreement = max(1.0 - 2.0 * errors / F64(cell_count), 0.0)
-  F64(check_count) / 2.0 * (1.0 - agreement.pow(cells_per_check))
+  nonsense_failures * (1.0 - agreement.pow(cells_per_check))
 }
 
 // The inverse of `failures_from`.
 fn errors_behind(failed_checks: Int) -> F64 {
-  agreement = (1.0 - 2.0 * F64(failed_checks) / F64(check_count)).pow(1.0 / cells_per_check)
+  agreement = (1.0 - F64(failed_checks) / nonsense_failures).pow(1.0 / cells_per_check)
   F64(cell_count) / 2.0 * (1.0 - agreement)
 }

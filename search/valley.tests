@@ -40,3 +40,21 @@ test "offsets are finite, however odd the readings" (first: Reading, rest: List<
     expect valley.offset(0) < valley.offset(cell_count)
   }
 }
+
+test "a valley that one lucky read suggested is dropped when its neighbors are nonsense" {
+  readings = [
+    Reading { threshold: 128, failed_checks: 1882, ones: 15_888 },
+    Reading { threshold: 130, failed_checks: 2006, ones: 17_672 },
+    Reading { threshold: 127, failed_checks: 2003, ones: 14_975 },
+    Reading { threshold: 129, failed_checks: 2039, ones: 16_728 },
+  ]
+
+  expect estimate(readings[..1]) is not none
+  expect estimate(readings) is none
+}
+
+test "a read that passes every check shows a valley, whatever the others say" (
+  others: List<Reading>,
+) {
+  expect estimate(others + [Reading { threshold: 0, failed_checks: 0, ones: 18_432 }]) is not none
+}
