@@ -7,6 +7,7 @@
 pub module
 
 import ./code/decoder { Confidences, Decoder }
+import ./code/flipper
 import ./code/matrix
 import ./code/page
 import ./flash { Address, Cells, Flash, Threshold }
@@ -128,6 +129,10 @@ fn Reader.repair(edit self, found: Valley, readings: [Reading], snapshots: [Cell
 
   latest = readings.size - 1
   if readings[latest].failed_checks == 0 { return snapshots[latest] }
+  if readings[latest].failed_checks <= flipper.most_failures
+      and flipper.repair(snapshots[latest]) is some(cells) {
+    return cells
+  }
 
   confidence.combine(found, readings, snapshots, edit @confidences.value)
   @decoder.repair(@confidences.value)

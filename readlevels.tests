@@ -25,6 +25,19 @@ test "a new page takes one read" with Flash = card_after(0) {
   expect recovered.data == photo(0) and recovered.threshold == usual_threshold
 }
 
+test "a light fault that the shortcut gets stuck on still takes one read" {
+  // These neighbors in the parity staircase hide each other from the check that they share.
+  var cells = encode(0, photo(0))
+  for word in [530, 531] { plain.flip(edit cells, word * 64) }
+  expect flipper.repair(cells) is none
+
+  var fresh = Card(seed: 1), reader = Reader(usual_threshold)
+  fresh.write(0, cells)
+  with Flash = edit fresh {
+    expect reader.recover(0, age_days: 0, budget: 1).data == photo(0)
+  }
+}
+
 type Age = u32 where it <= 3650
 
 test "a page of up to ten years comes back within ten reads" (seed: Int, days: Age) {

@@ -32,12 +32,22 @@ pub type Turn = Int where 0 <= it < 64
 pub data Link { word: Word, turn: Turn }
 
 // The same, seen from the word's side.
-data Membership { group: Int, turn: Turn }
+pub data Membership { group: Int, turn: Turn }
 
 // For each pair of groups, a mask of the differences in turn that their shared words have.
 type Differences = [[u64; group_count]; group_count]
 
 pub const groups: List<List<Link>> = build_groups()
+pub const words: List<List<Membership>> = memberships_by_word()
+
+fn memberships_by_word() -> List<List<Membership>> {
+  var built = List.filled(word_count, List<Membership>())
+  for group, links in groups {
+    for link in links { built[link.word].push(Membership { group, turn: link.turn }) }
+  }
+
+  built
+}
 
 fn build_groups() -> List<List<Link>> {
   var built = List.filled(group_count, List<Link>()), seed: u64 = 1

@@ -25,7 +25,7 @@ pub fn fill(edit cells: Cells) {
 }
 
 // Returns a bit for each of a group's checks, which is set if it fails.
-inline fn failures(cells: Cells, links: [Link]) -> u64 {
+pub inline fn failures(cells: Cells, links: [Link]) -> u64 {
   var sum = odd_checks
   for link in links {
     sum ^= cells.load_le64(link.word * 8).rotate_right(link.turn)
