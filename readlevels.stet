@@ -73,6 +73,9 @@ pub fn Reader.recover(edit self, address: Address, age_days: u32, budget: Size) 
   claim before Flash.read(_, chosen, _) { not Flash.read(threshold: chosen) called }
   claim Flash.read.calls.size <= budget
 
+  // It only blames the budget once all of that is spent.
+  claim if fails Unrecovered { reason: :budget_spent, .. } { Flash.read.calls.size == budget }
+
   // What it returns came from cells whose parity and checksum both passed.
   claim if succeeds {
     last page.verified_data(address) returned some(verified) and verified == result.data

@@ -190,3 +190,35 @@ test "a failure says why in words" {
   failure = Unrecovered { reason, readings }
   expect "{failure}" == words
 }
+
+// A chip that ignores the threshold. Each read forces some cells to 0 or to 1, as its script says.
+type ErraticChip { script: [(u16, Bool); 4], rng: random.Rng, reads: Size = 0 }
+
+ErraticChip is Flash {
+  fn read(edit self, address: Address, _threshold: Threshold, edit cells: Cells) -> Flash.read {
+    (count, forced) = @script[@reads % 4]
+    @reads += 1
+    cells = encode(address, photo(address))
+    for _ in 0..Int(count) + 600 {
+      cell = @rng.below(matrix.cell_count)
+      if plain.is_one(cells, cell) != forced { plain.flip(edit cells, cell) }
+    }
+
+    :done
+  }
+}
+
+test "reads that make no physical sense give the right data or none" (
+  script: [(u16, Bool); 4],
+  seed: Int,
+) {
+  var chip = ErraticChip { script, rng: random.new(seed) }, reader = Reader(usual_threshold)
+  with Flash = edit chip {
+    recovered = reader.recover(0, age_days: 0, budget: 4) catch failure {
+      expect failure.reason == :budget_spent and reader.memory == Memory(usual_threshold)
+      return
+    }
+
+    expect recovered.data == photo(0)
+  }
+}
