@@ -4,8 +4,8 @@
 // cells as charged ones, so its cells are weak, and one far up a slope holds nearly all of one
 // kind.
 
-import /code/decoder { Confidences, max_confidence }
-import /code/matrix { Cells, cell_count, word_count }
+import ../code/decoder { Confidences, max_confidence }
+import ../code/matrix { Cells, cell_count, word_count }
 import ./reading { Reading }
 import ./valley { Valley }
 

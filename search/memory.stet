@@ -3,7 +3,7 @@
 // Charge leaks by about as much each time that a page's age doubles, so the bands double too: 0
 // days, 1, 2 to 3, 4 to 7 and so on.
 
-import /flash { Threshold }
+import ../flash { Threshold }
 
 const band_count = 33
 

@@ -1,8 +1,8 @@
 // What one read says about its threshold, without knowing the data.
 
-import /code/matrix { Cells, cell_count, check_count, word_count }
-import /code/parity
-import /flash { Threshold }
+import ../code/matrix { Cells, cell_count, check_count, word_count }
+import ../code/parity
+import ../flash { Threshold }
 
 pub type CheckCount = Int where 0 <= it <= check_count
 pub type CellCount = Int where 0 <= it <= cell_count

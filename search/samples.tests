@@ -1,8 +1,8 @@
 // Reads of one simulated page, for the tests in this folder.
 
-import /card { Card }
-import /code/page
-import /flash { Cells, Flash, Threshold }
+import ../card { Card }
+import ../code/page
+import ../flash { Cells, Flash, Threshold }
 import ./reading { Reading }
 
 pub const written = page.encode(0, [u8(0); page.data_bytes])

@@ -3,8 +3,8 @@
 // The reads so far leave gaps of unread thresholds, and the next read splits one of those. That's
 // what keeps a threshold from being read twice, whatever the floating-point estimates say.
 
-import /code/matrix { cell_count }
-import /flash { Threshold }
+import ../code/matrix { cell_count }
+import ../flash { Threshold }
 import ./reading { CellCount, Reading, best }
 import ./valley { Valley }
 

@@ -6,7 +6,7 @@
 // That makes `floor * cosh(x)` errors in all, and `floor * sinh(x)` more ones than at the bottom.
 
 import math { pi }
-import /code/matrix { cell_count, check_count }
+import ../code/matrix { cell_count, check_count }
 import ./reading { Reading, best }
 
 // Nonsense fails half of the checks, give or take `check_noise`.
