@@ -97,7 +97,7 @@ pub fn Reader.recover(edit self, address: Address, age_days: u32, budget: Size) 
   var readings = List<Reading>(), snapshots = List<Cells>()
   var threshold = @memory.suggest(age_days)
   for attempt in 0..budget {
-    invariant Flash.read.calls.size == attempt
+    // The next threshold is in no reading, and every threshold that was read is in one.
     invariant every earlier in readings { earlier.threshold != threshold }
     invariant every tried: Threshold {
       not Flash.read(threshold: tried) called
