@@ -76,6 +76,10 @@ pub fn Reader.recover(edit self, address: Address, age_days: u32, budget: Size) 
   // It only blames the budget once all of that is spent.
   claim if fails Unrecovered { reason: :budget_spent, .. } { Flash.read.calls.size == budget }
 
+  // Whether or not it succeeds, it reports each read that the flash completed.
+  claim if succeeds { are_the_reads(result.readings) }
+  claim if fails failure { are_the_reads(failure.readings) }
+
   // What it returns came from cells whose parity and checksum both passed.
   claim if succeeds {
     last page.verified_data(address) returned some(verified) and verified == result.data
@@ -104,6 +108,8 @@ pub fn Reader.recover(edit self, address: Address, age_days: u32, budget: Size) 
         or any earlier in readings { earlier.threshold == tried }
     }
 
+    invariant are_the_reads(readings) and Flash.read never returned :fault
+
     snapshots.push([0; matrix.page_bytes])
     if Flash.read(address, threshold, edit snapshots[attempt]) is :fault {
       fail Unrecovered { reason: :flash_fault, readings }
@@ -124,6 +130,17 @@ pub fn Reader.recover(edit self, address: Address, age_days: u32, budget: Size) 
   }
 
   fail Unrecovered { reason: :budget_spent, readings }
+}
+
+// Whether there's one reading for each read that wasn't a fault, in order, and each is of the cells
+// that the flash gave.
+spec fn are_the_reads(readings: [Reading]) -> Bool {
+  calls = Flash.read.calls
+  readings.size == calls.size - Int(Flash.read returned :fault)
+    and (every at, taken in readings { taken.threshold == calls[at].args.threshold })
+    and every Flash.read(_, threshold, cells) returned outcome {
+      outcome is :fault or readings.has(Reading(threshold, cells))
+    }
 }
 
 // Returns cells that pass every parity check, if the reads so far are enough to find some.

@@ -100,6 +100,38 @@ test "a huge budget ends when each threshold has been read once" with Flash = ca
     == List.filled_by(256, at => at)
 }
 
+// A card that notes what each of its reads found, and has a fault after `most_reads` of them.
+type WatchedCard { source: Card, most_reads: Size, seen: List<Reading> = [] }
+
+WatchedCard is Flash {
+  fn read(edit self, address: Address, threshold: Threshold, edit cells: Cells) -> Flash.read {
+    if @seen.size == @most_reads { return :fault }
+    outcome = with Flash = edit @source { Flash.read(address, threshold, edit cells) }
+    @seen.push(Reading(threshold, cells))
+    outcome
+  }
+}
+
+test "a failed recovery reports each read that the flash completed" {
+  (budget, most_reads, reason, reads) = each(
+    (0, 0, Reason.budget_spent, 0),
+    (1, 9, Reason.budget_spent, 1),
+    (5, 5, Reason.budget_spent, 5),
+    (1, 0, Reason.flash_fault, 0),
+    (5, 4, Reason.flash_fault, 4),
+    (257, 256, Reason.every_threshold_tried, 256),
+  )
+
+  var watched = WatchedCard { source: card_after(100_000), most_reads }
+  var reader = Reader(usual_threshold), failure: Unrecovered? = none
+  with Flash = edit watched {
+    _ = reader.recover(0, age_days: 100_000, budget) catch caught { failure = caught }
+  }
+
+  expect watched.seen.size == reads
+  expect failure == Unrecovered { reason, readings: watched.seen }
+}
+
 // A card that gives the same badly damaged cells twice, and is then pulled out.
 type PulledCard { reads_left: Size = 2 }
 
