@@ -73,8 +73,14 @@ pub fn Reader.recover(edit self, address: Address, age_days: u32, budget: Size) 
   claim before Flash.read(_, chosen, _) { not Flash.read(threshold: chosen) called }
   claim Flash.read.calls.size <= budget
 
-  // It only blames the budget once all of that is spent.
+  // It only gives up for a reason that's true, and a fault is always the end.
   claim if fails Unrecovered { reason: :budget_spent, .. } { Flash.read.calls.size == budget }
+  claim if fails Unrecovered { reason: :every_threshold_tried, .. } {
+    every tried: Threshold { Flash.read(threshold: tried) called }
+  }
+
+  claim (fails Unrecovered { reason: :flash_fault, .. }) == (Flash.read returned :fault)
+  claim before Flash.read(_, _, _) { Flash.read never returned :fault }
 
   // Whether or not it succeeds, it reports each read that the flash completed.
   claim if succeeds { are_the_reads(result.readings) }
@@ -101,11 +107,10 @@ pub fn Reader.recover(edit self, address: Address, age_days: u32, budget: Size) 
   var readings = List<Reading>(), snapshots = List<Cells>()
   var threshold = @memory.suggest(age_days)
   for attempt in 0..budget {
-    // The next threshold is in no reading, and every threshold that was read is in one.
-    invariant every earlier in readings { earlier.threshold != threshold }
+    // The next threshold is in no reading, and the readings have just those that were read.
+    invariant not steering.is_read(readings, threshold)
     invariant every tried: Threshold {
-      not Flash.read(threshold: tried) called
-        or any earlier in readings { earlier.threshold == tried }
+      (Flash.read(threshold: tried) called) == steering.is_read(readings, tried)
     }
 
     invariant are_the_reads(readings) and Flash.read never returned :fault

@@ -119,6 +119,9 @@ test "a failed recovery reports each read that the flash completed" {
     (5, 5, Reason.budget_spent, 5),
     (1, 0, Reason.flash_fault, 0),
     (5, 4, Reason.flash_fault, 4),
+    (255, 256, Reason.budget_spent, 255),
+    (256, 255, Reason.flash_fault, 255),
+    (256, 256, Reason.every_threshold_tried, 256),
     (257, 256, Reason.every_threshold_tried, 256),
   )
 

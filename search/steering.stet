@@ -20,10 +20,15 @@ data Gap { low: End, high: End } where low.threshold + 1 < high.threshold
 // A reading, or one that's imagined just outside the chip's range.
 data End { threshold: Int, ones: CellCount } where -1 <= threshold <= 256
 
+pub spec fn is_read(readings: [Reading], threshold: Int) -> Bool {
+  any reading in readings { reading.threshold == threshold }
+}
+
 // Returns none only when every threshold has been read.
 pub fn next_threshold(readings: [Reading], valley: Valley?) -> Threshold? {
-  claim if result is some(next) {
-    every reading in readings { reading.threshold != next }
+  claim if result is some(next) { not is_read(readings, next) }
+  claim if result is none {
+    every threshold in 0..256 { is_read(readings, threshold) }
   }
 
   gaps = unread_gaps(readings)
@@ -59,11 +64,25 @@ pub fn best_threshold(readings: [Reading], valley: Valley) -> Threshold {
 
 fn unread_gaps(readings: [Reading]) -> List<Gap> {
   claim every gap in result { gap.is_unread(readings) }
+  claim if result.is_empty() {
+    every threshold in 0..256 { is_read(readings, threshold) }
+  }
 
   var gaps = List<Gap>()
   if gap_above(End { threshold: -1, ones: 0 }, readings) is some(gap) { gaps.push(gap) }
-  for reading in readings {
+  for at, reading in readings {
+    invariant if gaps.is_empty() {
+      is_read(readings, 0) and every done in readings[..at] {
+        done.threshold == 255 or is_read(readings, done.threshold + 1)
+      }
+    }
+
     if gap_above(End(reading), readings) is some(gap) { gaps.push(gap) }
+  }
+
+  // With no gaps, each threshold that was read leads on to the next.
+  prove every threshold in 0..256 {
+    if gaps.is_empty() { is_read(readings, threshold) }
   }
 
   gaps
@@ -71,6 +90,7 @@ fn unread_gaps(readings: [Reading]) -> List<Gap> {
 
 fn gap_above(low: End, readings: [Reading]) -> Gap? {
   claim if result is some(gap) { gap.is_unread(readings) }
+  claim if result is none { low.threshold >= 255 or is_read(readings, low.threshold + 1) }
 
   var high = End { threshold: 256, ones: cell_count }
   for reading in readings {
