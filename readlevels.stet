@@ -104,6 +104,12 @@ pub fn Reader.recover(edit self, address: Address, age_days: u32, budget: Size) 
     }
   }
 
+  // The threshold that it reports and remembers is the best for the valley that all its reads show.
+  claim if succeeds {
+    valley.estimate(result.readings) is some(found)
+      and result.threshold == steering.best_threshold(result.readings, found)
+  }
+
   var readings = List<Reading>(), snapshots = List<Cells>()
   var threshold = @memory.suggest(age_days)
   for attempt in 0..budget {

@@ -60,6 +60,21 @@ test "a recovery reports its reads, and remembers the valley" with Flash = card_
   expect reader.memory.get(3650) == recovered.threshold
 }
 
+test "the next page starts at the valley's bottom, though the last read was up a slope" {
+  var faded = card_after(3650, seed: each(0..4), physics: Physics { page_variation: 0.0 })
+  var reader = Reader(usual_threshold)
+  reader.memory.remember(3650, 94)
+  with Flash = edit faded {
+    // The first read is already at the bottom, so the others can only be to either side of it.
+    recovered = reader.recover(0, age_days: 3650, budget: 10)
+    last = recovered.readings[recovered.readings.size - 1]
+    expect not (93 <= last.threshold <= 95)
+    expect 93 <= recovered.threshold <= 95
+    expect reader.recover(1, age_days: 3000, budget: 10).readings[0].threshold
+      == recovered.threshold
+  }
+}
+
 test "after one rescue, pages of a similar age take one read" with Flash = card_after(730) {
   var reader = Reader(usual_threshold)
   expect reader.recover(0, age_days: 730, budget: 10).readings.size > 1

@@ -20,5 +20,8 @@ pub simd fn Reading.new(threshold: Threshold, cells: Cells) -> Reading {
 pub fn best(readings: [Reading]) -> Reading {
   require not readings.is_empty()
 
+  claim readings.has(result)
+  claim every other in readings { result.failed_checks <= other.failed_checks }
+
   readings.min_by(reading => reading.failed_checks) else panic("there's at least one reading")
 }

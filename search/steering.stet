@@ -53,6 +53,13 @@ pub fn next_threshold(readings: [Reading], valley: Valley?) -> Threshold? {
 pub fn best_threshold(readings: [Reading], valley: Valley) -> Threshold {
   require not readings.is_empty()
 
+  claim result == best(readings).threshold or any below in readings {
+    any above in readings {
+      are_around_bottom(readings, valley, below, above)
+        and below.threshold <= result <= above.threshold
+    }
+  }
+
   gaps = unread_gaps(readings)
   gap = gaps.first_where(candidate => candidate.brackets(valley))
     else return best(readings).threshold
@@ -62,8 +69,22 @@ pub fn best_threshold(readings: [Reading], valley: Valley) -> Threshold {
   )
 }
 
+// Whether two reads are on opposite sides of the valley's bottom, with no other between them.
+spec fn are_around_bottom(
+  readings: [Reading],
+  valley: Valley,
+  below: Reading,
+  above: Reading,
+) -> Bool {
+  F64(below.ones) <= valley.center <= F64(above.ones)
+    and every other in readings { not (below.threshold < other.threshold < above.threshold) }
+}
+
 fn unread_gaps(readings: [Reading]) -> List<Gap> {
-  claim every gap in result { gap.is_unread(readings) }
+  claim every gap in result {
+    gap.is_unread(readings) and gap.low.is_from(readings) and gap.high.is_from(readings)
+  }
+
   claim if result.is_empty() {
     every threshold in 0..256 { is_read(readings, threshold) }
   }
@@ -89,7 +110,10 @@ fn unread_gaps(readings: [Reading]) -> List<Gap> {
 }
 
 fn gap_above(low: End, readings: [Reading]) -> Gap? {
-  claim if result is some(gap) { gap.is_unread(readings) }
+  claim if result is some(gap) {
+    gap.is_unread(readings) and gap.low == low and gap.high.is_from(readings)
+  }
+
   claim if result is none { low.threshold >= 255 or is_read(readings, low.threshold + 1) }
 
   var high = End { threshold: 256, ones: cell_count }
@@ -101,6 +125,11 @@ fn gap_above(low: End, readings: [Reading]) -> Gap? {
 }
 
 fn End.new(reading: Reading) -> End { End { threshold: reading.threshold, ones: reading.ones } }
+
+// Whether this end is one of the readings, unless it's an imagined one.
+spec fn End.is_from(self, readings: [Reading]) -> Bool {
+  @threshold is -1 | 256 or any reading in readings { self == End(reading) }
+}
 
 spec fn Gap.is_unread(self, readings: [Reading]) -> Bool {
   every reading in readings { not (@low.threshold < reading.threshold < @high.threshold) }
