@@ -28,6 +28,18 @@ pub type Cells = [u8; page_bytes]
 pub type Word = Int where 0 <= it < word_count
 pub type Turn = Int where 0 <= it < 64
 
+// Whether cell k of a word is a 1.
+pub spec fn is_one(cells: Cells, word: Int, k: Int) -> Bool {
+  0 <= word < word_count and 0 <= k < 64 and ((cells[word * 8 + k / 8] >> (k % 8)) & 1) == 1
+}
+
+// That's what a load of the whole word finds too.
+pub proof fn word_has_cells(cells: Cells, word: Word) {
+  claim every k in 0..64 {
+    has_bit(cells.load_le64(word * 8), k) == is_one(cells, word, k)
+  }
+}
+
 // Check k of a group covers cell `(k + turn) % 64` of this word.
 pub data Link { word: Word, turn: Turn }
 

@@ -22,7 +22,7 @@ pub fn encode(address: Address, data: [u8]) -> Cells {
 
 // Returns the data that these cells hold, or none unless their parity and checksum both pass.
 pub fn verified_data(address: Address, cells: Cells) -> List<u8>? {
-  spec parity_passes = parity.failed_checks(cells) == 0
+  spec parity_passes = parity.passes_every_check(cells)
   spec checksum_passes = cells.load_le64(4096) == crc.crc64_of(address, cells[..4096])
 
   claim (result is not none) == (parity_passes and checksum_passes)

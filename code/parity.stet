@@ -1,10 +1,38 @@
 // Counts a page's failed parity checks, and sets its parity cells so that none fail.
 
-import ./matrix { Cells, Link, group_count, groups, odd_checks, payload_words }
+import ./matrix { Cells, Link, group_count, groups, is_one, odd_checks, payload_words }
+
+// Check k of a group needs an odd number of ones if k is odd, and otherwise an even number.
+pub spec fn check_fails(cells: Cells, links: [Link], k: Int) -> Bool {
+  links.count(link => is_one(cells, link.word, (k + link.turn) % 64)) % 2 != k % 2
+}
+
+pub spec fn passes_every_check(cells: Cells) -> Bool {
+  every links in groups { failed_in_group(cells, links) == 0 }
+}
+
+pub spec fn failed_in_group(cells: Cells, links: [Link]) -> Int {
+  claim 0 <= result <= 64
+
+  range_list(0, 64).count(k => check_fails(cells, links, k))
+}
 
 pub simd fn failed_checks(cells: Cells) -> Int {
+  claim result == groups.sum(links => failed_in_group(cells, links))
+  claim (result == 0) == passes_every_check(cells)
+
   var count = 0
-  for links in groups { count += failures(cells, links).count_ones() }
+  for at, links in groups {
+    invariant count == groups[..at].sum(done => failed_in_group(cells, done))
+    invariant count >= 0
+      and (count == 0) == every done in groups[..at] { failed_in_group(cells, done) == 0 }
+
+    failed = failures(cells, links)
+    proof ones_are_counted(failed)
+    prove failed.count_ones() == failed_in_group(cells, links)
+    count += failed.count_ones()
+  }
+
   count
 }
 
@@ -26,10 +54,27 @@ pub fn fill(edit cells: Cells) {
 
 // Returns a bit for each of a group's checks, which is set if it fails.
 pub inline fn failures(cells: Cells, links: [Link]) -> u64 {
+  claim every k in 0..64 { has_bit(result, k) == check_fails(cells, links, k) }
+
   var sum = odd_checks
-  for link in links {
+  for at, link in links {
+    invariant every k in 0..64 { has_bit(sum, k) == check_fails(cells, links[..at], k) }
+
+    proof matrix.word_has_cells(cells, link.word)
+    proof xor_of_rotated(sum, cells.load_le64(link.word * 8), link.turn)
     sum ^= cells.load_le64(link.word * 8).rotate_right(link.turn)
   }
 
   sum
+}
+
+pub proof fn ones_are_counted(bits: u64) {
+  claim bits.count_ones() == range_list(0, 64).count(k => has_bit(bits, k))
+}
+
+proof fn xor_of_rotated(sum: u64, bits: u64, turn: Int) {
+  require 0 <= turn < 64
+  claim every k in 0..64 {
+    has_bit(sum ^ bits.rotate_right(turn), k) == (has_bit(sum, k) != has_bit(bits, (k + turn) % 64))
+  }
 }

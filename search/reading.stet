@@ -11,9 +11,24 @@ pub type CellCount = Int where 0 <= it <= cell_count
 pub data Reading { threshold: Threshold, failed_checks: CheckCount, ones: CellCount }
 
 pub simd fn Reading.new(threshold: Threshold, cells: Cells) -> Reading {
+  claim result.threshold == threshold and result.failed_checks == parity.failed_checks(cells)
+  claim result.ones == range_list(0, word_count).sum(word => ones_in_word(cells, word))
+
   var ones = 0
-  for word in 0..word_count { ones += cells.load_le64(word * 8).count_ones() }
+  for word in 0..word_count {
+    invariant ones == range_list(0, word).sum(done => ones_in_word(cells, done))
+
+    proof matrix.word_has_cells(cells, word)
+    proof parity.ones_are_counted(cells.load_le64(word * 8))
+    prove cells.load_le64(word * 8).count_ones() == ones_in_word(cells, word)
+    ones += cells.load_le64(word * 8).count_ones()
+  }
+
   Reading { threshold, failed_checks: parity.failed_checks(cells), ones }
+}
+
+spec fn ones_in_word(cells: Cells, word: Int) -> Int {
+  range_list(0, 64).count(k => matrix.is_one(cells, word, k))
 }
 
 // Returns the reading that failed the fewest checks, or the earliest of those that tie.
