@@ -13,6 +13,8 @@ pub type Address = u64
 pub fn encode(address: Address, data: [u8]) -> Cells {
   require data.size == data_bytes
 
+  claim is_scrambled(address, data, result[..4096]) and checksum_passes(address, result)
+
   var cells = [u8(0); page_bytes]
   scramble(address, data, edit cells[..data_bytes])
   cells.store_le64(data_bytes, checksum(address, cells))
@@ -22,10 +24,9 @@ pub fn encode(address: Address, data: [u8]) -> Cells {
 
 // Returns the data that these cells hold, or none unless their parity and checksum both pass.
 pub fn verified_data(address: Address, cells: Cells) -> List<u8>? {
-  spec parity_passes = parity.passes_every_check(cells)
-  spec checksum_passes = cells.load_le64(4096) == crc.crc64_of(address, cells[..4096])
-
-  claim (result is not none) == (parity_passes and checksum_passes)
+  claim (result is not none)
+    == (parity.passes_every_check(cells) and checksum_passes(address, cells))
+  claim if result is some(data) { is_scrambled(address, cells[..4096], data) }
 
   if parity.failed_checks(cells) != 0 { return none }
   if cells.load_le64(data_bytes) != checksum(address, cells) { return none }
@@ -33,6 +34,35 @@ pub fn verified_data(address: Address, cells: Cells) -> List<u8>? {
   var data = List.filled(data_bytes, u8(0))
   scramble(address, cells[..data_bytes], edit data)
   data
+}
+
+// Cells that begin as `encode` made them give the data that it was given, and never any other.
+pub proof fn gives_what_was_encoded(address: Address, data: [u8], cells: Cells) {
+  require data.size == 4096, cells[..4096] == encode(address, data)[..4096]
+
+  claim if verified_data(address, cells) is some(found) { found == data }
+
+  if verified_data(address, cells) is some(found) {
+    prove every word in 0..512 { found.load_le64(word * 8) == data.load_le64(word * 8) }
+    prove every at in 0..4096 { found[at] == data[at] } by {
+      loads_same(found, at / 8 * 8, data, at / 8 * 8)
+    }
+  }
+}
+
+spec fn checksum_passes(address: Address, cells: Cells) -> Bool {
+  cells.load_le64(4096) == crc.crc64_of(address, cells[..4096])
+}
+
+// Whether the target is the source, with this address's stream of random bits mixed in.
+spec fn is_scrambled(address: Address, source: [u8], target: [u8]) -> Bool {
+  source.size == 4096 and target.size == 4096 and every word in 0..512 {
+    target.load_le64(word * 8) == source.load_le64(word * 8) ^ random_word(address, word)
+  }
+}
+
+spec fn random_word(address: Address, word: Int) -> u64 {
+  splitmix.mix(u64.wrap(splitmix.mix(address) + (word + 1) * splitmix.increment))
 }
 
 // Starting from the address means that a sound page from somewhere else doesn't pass for this one.
@@ -43,8 +73,15 @@ fn checksum(address: Address, cells: Cells) -> u64 { crc.crc64(address, cells[..
 simd fn scramble(address: Address, source: [u8], edit target: [u8]) {
   require source.size == data_bytes, target.size == data_bytes
 
+  claim is_scrambled(address, source, target)
+
   var state = splitmix.mix(address)
   for word in 0..data_bytes / 8 {
+    invariant state == u64.wrap(splitmix.mix(address) + word * splitmix.increment)
+    invariant every done in 0..word {
+      target.load_le64(done * 8) == source.load_le64(done * 8) ^ random_word(address, done)
+    }
+
     target.store_le64(word * 8, source.load_le64(word * 8) ^ splitmix.next(edit state))
   }
 }

@@ -38,6 +38,8 @@ pub simd fn failed_checks(cells: Cells) -> Int {
 
 // Sets the parity words to suit the payload words.
 pub fn fill(edit cells: Cells) {
+  claim cells[..payload_words * 8] == (old cells)[..payload_words * 8]
+
   start = payload_words * 8
   cells[start..].fill(0)
 
