@@ -91,6 +91,13 @@ pub fn Reader.recover(edit self, address: Address, age_days: u32, budget: Size) 
     last page.verified_data(address) returned some(verified) and verified == result.data
   }
 
+  // A read that needs no repair is never refused.
+  claim every Flash.read(_, _, cells) returned outcome {
+    if outcome is :done and page.verified_data(address, cells) is some(intact) {
+      succeeds and result.data == intact
+    }
+  }
+
   // It starts where the memory suggests, and only a success changes that, for similar ages alone.
   claim before Flash.read(_, chosen, _) {
     Flash.read called or chosen == (old @memory).suggest(age_days)
@@ -157,6 +164,8 @@ spec fn are_the_reads(readings: [Reading]) -> Bool {
 // Returns cells that pass every parity check, if the reads so far are enough to find some.
 fn Reader.repair(edit self, found: Valley, readings: [Reading], snapshots: [Cells]) -> Cells? {
   require not readings.is_empty(), snapshots.size == readings.size
+
+  claim if readings[readings.size - 1].failed_checks == 0 { result == snapshots[readings.size - 1] }
 
   latest = readings.size - 1
   if readings[latest].failed_checks == 0 { return snapshots[latest] }

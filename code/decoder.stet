@@ -26,8 +26,13 @@ const patience = 8
 // four times the natural log of the odds.
 pub type Lanes = [i8; 64]
 
-// None of these may be beyond `max_confidence` either way.
 pub type Confidences = [Lanes; word_count]
+
+pub spec fn are_within(confidences: Confidences, low: Int, high: Int) -> Bool {
+  every word in 0..word_count {
+    every k in 0..64 { low <= confidences[word][k] <= high }
+  }
+}
 
 // Working memory, which is kept so that a page needn't allocate its own.
 pub type Decoder { beliefs: Box<Beliefs>, advice: List<List<Lanes>> }

@@ -4,10 +4,13 @@
 // cells as charged ones, so its cells are weak, and one far up a slope holds nearly all of one
 // kind.
 
-import ../code/decoder { Confidences, max_confidence }
-import ../code/matrix { Cells, cell_count, word_count }
+import ../code/decoder { Confidences, are_within, max_confidence }
+import ../code/exact
+import ../code/matrix { Cells, cell_count, is_one, word_count }
 import ./reading { Reading }
 import ./valley { Valley }
+
+type Confidence = i8 where -max_confidence <= it <= max_confidence
 
 // Each snapshot has the cells that were sensed for the reading in the same position.
 pub fn combine(
@@ -18,6 +21,8 @@ pub fn combine(
 ) {
   require not readings.is_empty(), snapshots.size == readings.size
 
+  claim are_within(confidences, -max_confidence, max_confidence)
+
   order = List.filled_by(readings.size, at => at).sorted_by(at => readings[at].ones)
   edges = [0] + order.map(at => Int(readings[at].ones)) + [cell_count]
   bands = List.filled_by(edges.size - 1, at => band_confidence(valley, edges[at], edges[at + 1]))
@@ -26,25 +31,51 @@ pub fn combine(
   // noise made its reads disagree, it ends up between two bands, and so is still within their
   // range.
   confidences.fill([bands[0]; 64])
+  var highest = bands[0]
   for rank, at in order {
-    raise_zeros(snapshots[at], bands[rank + 1] - bands[rank], edit confidences)
+    invariant are_within(confidences, -max_confidence, highest)
+
+    // The bands do rise, but this way the range doesn't rest on how floats are rounded.
+    next = max(bands[rank + 1], highest)
+    raise_zeros(snapshots[at], next - highest, edit confidences)
+    highest = next
   }
 }
 
 // Between the offsets a and b, the odds that a cell is a charged one come to exactly `exp(a + b)`.
-fn band_confidence(valley: Valley, low_ones: Int, high_ones: Int) -> i8 {
+fn band_confidence(valley: Valley, low_ones: Int, high_ones: Int) -> Confidence {
   log_odds = valley.offset(low_ones) + valley.offset(high_ones)
   i8((4.0 * log_odds).round().to_int_clamped(-max_confidence, max_confidence))
 }
 
 simd fn raise_zeros(cells: Cells, step: i8, edit confidences: Confidences) {
+  proved require 0 <= step and are_within(confidences, -128, 127 - step)
+  claim every word in 0..word_count {
+    every k in 0..64 {
+      confidences[word][k]
+        == (old confidences)[word][k] + if is_one(cells, word, k) { 0 } else { step }
+    }
+  }
+
   for word in 0..word_count {
+    invariant every other in 0..word_count {
+      every k in 0..64 {
+        confidences[other][k]
+          == (old confidences)[other][k]
+            + if other < word and not is_one(cells, other, k) { step } else { 0 }
+      }
+    }
+
+    proof matrix.word_has_cells(cells, word)
     bits = cells.load_le64(word * 8)
     var steps = [i8(0); 64]
     for k in 0..64 {
       steps[k] = if ((bits >> k) & 1) == 0 { step } else { 0 }
     }
 
-    for k in 0..64 { confidences[word][k] = confidences[word][k] +% steps[k] }
+    prove every k in 0..64 { steps[k] == if is_one(cells, word, k) { 0 } else { step } }
+    for k in 0..64 {
+      confidences[word][k] = exact.sum(confidences[word][k], steps[k])
+    }
   }
 }

@@ -41,3 +41,12 @@ test "confidences stay in the decoder's range when reads contradict each other" 
     expect lanes.all(confidence => confidence.abs() <= 27)
   }
 }
+
+test "confidences stay in that range even if the valley is upside down, or no number at all" {
+  (readings, _) = read_after(3650, [94, 86, 102])
+  snapshots = List.filled_by(3, seed => plain.random_cells(seed))
+  valley = Valley { center: each(18_432.0, 18_000.0), floor: each(-500.0, -1.0, 0.0, 0.0 / 0.0) }
+  var confidences = [[i8(0); 64]; word_count]
+  combine(valley, readings, snapshots, edit confidences)
+  expect confidences.all(lanes => lanes.all(confidence => confidence.abs() <= 27))
+}

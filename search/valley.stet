@@ -33,6 +33,8 @@ pub data Valley { center: F64, floor: F64 }
 pub fn estimate(readings: [Reading]) -> Valley? {
   require not readings.is_empty()
 
+  claim if readings.any(taken => taken.failed_checks <= clear_failures) { result is not none }
+
   nearest = best(readings)
   if nearest.failed_checks > faint_failures { return none }
 
