@@ -4,14 +4,17 @@
 // others allows. A cell's belief is its confidence plus all of its advice, so weak cells give way
 // first. The 64 checks of a group run side by side, one in each byte of a vector.
 
+part proofs/decoder
+
 import masks
+import ./exact
 import ./matrix { Cells, Link, Turn, groups, odd_checks, word_count }
 import ./parity
 
 pub const max_confidence = 27
 
 // A cell is in at most four checks, so no belief is beyond 27 + 4 * 25 = 127 either way. That's why
-// the wrapping sums below, which are one instruction each, never do wrap.
+// the sums below fit in a byte, as proofs/decoder.stet shows.
 const max_advice = 25
 
 // Min-sum overstates what a check knows, so this is taken off its advice.
@@ -36,10 +39,14 @@ pub spec fn are_within(confidences: Confidences, low: Int, high: Int) -> Bool {
 
 // Working memory, which is kept so that a page needn't allocate its own.
 pub type Decoder { beliefs: Box<Beliefs>, advice: List<List<Lanes>> }
+  claim has_a_row_for_each_link(@advice)
 
 // A word's beliefs stay at the turn of the last group that used them. They're stored twice over, so
 // that a load from partway along rotates them.
 type Beliefs { doubled: [[i8; 128]; word_count], turns: [Turn; word_count] }
+  claim every word in 0..word_count {
+    every k in 0..64 { @doubled[word][64 + k] == @doubled[word][k] }
+  }
 
 pub fn Decoder.new() -> Decoder {
   Decoder {
@@ -50,10 +57,22 @@ pub fn Decoder.new() -> Decoder {
 
 // Returns cells that pass every check, or none if it can't find any.
 pub fn Decoder.repair(edit self, confidences: Confidences) -> Cells? {
+  proved require are_within(confidences, -max_confidence, max_confidence)
+
   @start(confidences)
   var fewest_failed = matrix.check_count, idle_sweeps = 0
   for _ in 0..max_sweeps {
-    for group, links in groups { @beliefs.consult(links, edit @advice[group]) }
+    invariant adds_up(@beliefs.value, confidences, @advice)
+
+    for group, links in groups {
+      invariant adds_up(@beliefs.value, confidences, @advice)
+
+      spec (beliefs, advice) = (@beliefs.value, @advice)
+      proof there_is_room(beliefs, confidences, advice, group)
+      @beliefs.consult(links, edit @advice[group])
+      proof still_adds_up(beliefs, confidences, advice, group, @beliefs.value, @advice)
+    }
+
     cells = @beliefs.likeliest_cells()
     failed = parity.failed_checks(cells)
     if failed == 0 { return cells }
@@ -67,13 +86,27 @@ pub fn Decoder.repair(edit self, confidences: Confidences) -> Cells? {
 }
 
 simd fn Decoder.start(edit self, confidences: Confidences) {
-  for word in 0..word_count { @beliefs.store(Link { word, turn: 0 }, confidences[word]) }
+  claim adds_up(@beliefs.value, confidences, @advice)
+
+  for word in 0..word_count {
+    invariant every done in 0..word {
+      @beliefs.turns[done] == 0
+        and every k in 0..64 { @beliefs.doubled[done][k] == confidences[done][k] }
+    }
+
+    @beliefs.store(Link { word, turn: 0 }, confidences[word])
+  }
+
   for edit given in @advice { given.fill([0; 64]) }
+  proof adds_up_at_first(@beliefs.value, confidences, @advice)
 }
 
 // Replaces the advice that one group of checks gave last time.
 simd fn Beliefs.consult(edit self, links: [Link], edit advice: [Lanes]) {
   require advice.size == links.size
+  proved require has_no_word_twice(links) and has_room(self, links, advice)
+
+  claim is_advised_anew(old self, old advice, links, self, advice)
 
   // A check's sign is negative if its cells' beliefs fail it.
   var signs = [i8(0); 64]
@@ -84,8 +117,19 @@ simd fn Beliefs.consult(edit self, links: [Link], edit advice: [Lanes]) {
 
   // Between the two loops, `advice` holds what each cell believes without this group's help.
   for at, link in links {
+    invariant every i in 0..links.size {
+      every k in 0..64 {
+        advice[i][k]
+          == if i < at {
+            own_belief(self, links[i], (old advice)[i], k)
+          } else {
+            (old advice)[i][k]
+          }
+      }
+    }
+
     var own = @load(link)
-    for k in 0..64 { own[k] = own[k] -% advice[at][k] }
+    for k in 0..64 { own[k] = exact.difference(own[k], advice[at][k]) }
     for k in 0..64 {
       signs[k] ^= own[k]
       second[k] = min(second[k], max(weakest[k], own[k].abs()))
@@ -96,28 +140,52 @@ simd fn Beliefs.consult(edit self, links: [Link], edit advice: [Lanes]) {
   }
 
   for at, link in links {
-    limit = advice_limit(link)
+    invariant every i in at..links.size {
+      every k in 0..64 {
+        advice[i][k] == own_belief(old self, links[i], (old advice)[i], k)
+      }
+    }
+
+    invariant every i in 0..at {
+      is_link_advised_anew(old self, (old advice)[i], links[i], self, advice[i])
+    }
+
+    invariant keeps_other_words(old self, links, self)
+
+    limit = advice_limit(link.word)
     var belief = [i8(0); 64], given = [i8(0); 64]
     for k in 0..64 { belief[k] = advice[at][k] }
     for k in 0..64 {
       weakest_other = if belief[k].abs() == weakest[k] { second[k] } else { weakest[k] }
       strength = i8(min(weakest_other.saturating_sub(discount), limit))
-      given[k] = if (signs[k] ^ belief[k]) < 0 { 0 -% strength } else { strength }
-      belief[k] = belief[k] +% given[k]
+      given[k] = if (signs[k] ^ belief[k]) < 0 { exact.difference(0, strength) } else { strength }
+      belief[k] = exact.sum(belief[k], given[k])
     }
 
     for k in 0..64 { advice[at][k] = given[k] }
+    spec before = self
     @store(link, belief)
+    prove advice[at] == given
+    prove every k in 0..64 {
+      belief[k] - given[k] == own_belief(old self, link, (old advice)[at], k)
+    }
+
+    prove every k in 0..64 { given[k].abs() <= limit }
+    prove every k in 0..64 { own_belief(self, link, given, k) == belief[k] - given[k] }
+    prove is_link_advised_anew(old self, (old advice)[at], link, self, given)
+    prove every i in 0..at { is_word_kept(before, links[i].word, self) }
   }
 }
 
 // A cell of the parity staircase is in only two checks, so each may advise it twice as firmly.
 // Otherwise a run of wrong ones could back each other up against the right checks at its ends.
-inline fn advice_limit(link: Link) -> u8 {
-  if link.word > matrix.payload_words { 2 * max_advice } else { max_advice }
+inline fn advice_limit(word: Int) -> u8 {
+  if word > matrix.payload_words { 2 * max_advice } else { max_advice }
 }
 
 inline fn Beliefs.load(self, link: Link) -> Lanes {
+  claim every k in 0..64 { result[k] == @of_cell(link.word, k + link.turn) }
+
   start = (link.turn - @turns[link.word]) & 63
   var lanes = [i8(0); 64]
   for k in 0..64 { lanes[k] = @doubled[link.word][start + k] }
@@ -125,6 +193,9 @@ inline fn Beliefs.load(self, link: Link) -> Lanes {
 }
 
 inline fn Beliefs.store(edit self, link: Link, lanes: Lanes) {
+  claim @turns[link.word] == link.turn and every k in 0..64 { @doubled[link.word][k] == lanes[k] }
+  claim every word in 0..word_count { word == link.word or is_word_kept(old self, word, self) }
+
   @turns[link.word] = link.turn
   for k in 0..64 { @doubled[link.word][k] = lanes[k] }
   for k in 0..64 { @doubled[link.word][64 + k] = lanes[k] }

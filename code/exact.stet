@@ -7,3 +7,10 @@ pub inline fn sum(a: i8, b: i8) -> i8 {
 
   a +% b
 }
+
+pub inline fn difference(a: i8, b: i8) -> i8 {
+  proved require -128 <= a - b <= 127
+  claim result == a - b
+
+  a -% b
+}

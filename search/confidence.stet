@@ -73,7 +73,10 @@ simd fn raise_zeros(cells: Cells, step: i8, edit confidences: Confidences) {
       steps[k] = if ((bits >> k) & 1) == 0 { step } else { 0 }
     }
 
-    prove every k in 0..64 { steps[k] == if is_one(cells, word, k) { 0 } else { step } }
+    prove every k in 0..64 {
+      steps[k] == if is_one(cells, word, k) { 0 } else { step }
+    }
+
     for k in 0..64 {
       confidences[word][k] = exact.sum(confidences[word][k], steps[k])
     }
