@@ -7,6 +7,7 @@
 pub module
 
 import ./code/decoder { Confidences, Decoder }
+import ./code/exact
 import ./code/flipper
 import ./code/matrix
 import ./code/page
@@ -166,6 +167,10 @@ fn Reader.repair(edit self, found: Valley, readings: [Reading], snapshots: [Cell
   require not readings.is_empty(), snapshots.size == readings.size
 
   claim if readings[readings.size - 1].failed_checks == 0 { result == snapshots[readings.size - 1] }
+
+  // No sum in the confidences or the decoder wraps around.
+  claim before exact.sum(a, b) { exact.fits(a + b) }
+  claim before exact.difference(a, b) { exact.fits(a - b) }
 
   latest = readings.size - 1
   if readings[latest].failed_checks == 0 { return snapshots[latest] }

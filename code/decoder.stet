@@ -57,20 +57,30 @@ pub fn Decoder.new() -> Decoder {
 
 // Returns cells that pass every check, or none if it can't find any.
 pub fn Decoder.repair(edit self, confidences: Confidences) -> Cells? {
-  proved require are_within(confidences, -max_confidence, max_confidence)
+  spec in_range = are_within(confidences, -max_confidence, max_confidence)
+
+  claim before exact.sum(a, b) {
+    if in_range { exact.fits(a + b) }
+  }
+
+  claim before exact.difference(a, b) {
+    if in_range { exact.fits(a - b) }
+  }
 
   @start(confidences)
   var fewest_failed = matrix.check_count, idle_sweeps = 0
   for _ in 0..max_sweeps {
-    invariant adds_up(@beliefs.value, confidences, @advice)
+    invariant if in_range { adds_up(@beliefs.value, confidences, @advice) }
 
     for group, links in groups {
-      invariant adds_up(@beliefs.value, confidences, @advice)
+      invariant if in_range { adds_up(@beliefs.value, confidences, @advice) }
 
       spec (beliefs, advice) = (@beliefs.value, @advice)
-      proof there_is_room(beliefs, confidences, advice, group)
+      proof if in_range { there_is_room(beliefs, confidences, advice, group) }
       @beliefs.consult(links, edit @advice[group])
-      proof still_adds_up(beliefs, confidences, advice, group, @beliefs.value, @advice)
+      proof if in_range {
+        still_adds_up(beliefs, confidences, advice, group, @beliefs.value, @advice)
+      }
     }
 
     cells = @beliefs.likeliest_cells()
@@ -104,9 +114,18 @@ simd fn Decoder.start(edit self, confidences: Confidences) {
 // Replaces the advice that one group of checks gave last time.
 simd fn Beliefs.consult(edit self, links: [Link], edit advice: [Lanes]) {
   require advice.size == links.size
-  proved require has_no_word_twice(links) and has_room(self, links, advice)
 
-  claim is_advised_anew(old self, old advice, links, self, advice)
+  spec is_ready = has_no_word_twice(links) and has_room(old self, links, old advice)
+
+  claim before exact.sum(a, b) {
+    if is_ready { exact.fits(a + b) }
+  }
+
+  claim before exact.difference(a, b) {
+    if is_ready { exact.fits(a - b) }
+  }
+
+  claim if is_ready { is_advised_anew(old self, old advice, links, self, advice) }
 
   // A check's sign is negative if its cells' beliefs fail it.
   var signs = [i8(0); 64]
@@ -117,16 +136,8 @@ simd fn Beliefs.consult(edit self, links: [Link], edit advice: [Lanes]) {
 
   // Between the two loops, `advice` holds what each cell believes without this group's help.
   for at, link in links {
-    invariant every i in 0..links.size {
-      every k in 0..64 {
-        advice[i][k]
-          == if i < at {
-            own_belief(self, links[i], (old advice)[i], k)
-          } else {
-            (old advice)[i][k]
-          }
-      }
-    }
+    invariant if is_ready { holds_own_beliefs(self, links, old advice, advice, 0, at) }
+    invariant every i in at..links.size { advice[i] == (old advice)[i] }
 
     var own = @load(link)
     for k in 0..64 { own[k] = exact.difference(own[k], advice[at][k]) }
@@ -140,14 +151,14 @@ simd fn Beliefs.consult(edit self, links: [Link], edit advice: [Lanes]) {
   }
 
   for at, link in links {
-    invariant every i in at..links.size {
-      every k in 0..64 {
-        advice[i][k] == own_belief(old self, links[i], (old advice)[i], k)
-      }
+    invariant if is_ready {
+      holds_own_beliefs(old self, links, old advice, advice, at, links.size)
     }
 
-    invariant every i in 0..at {
-      is_link_advised_anew(old self, (old advice)[i], links[i], self, advice[i])
+    invariant if is_ready {
+      every i in 0..at {
+        is_link_advised_anew(old self, (old advice)[i], links[i], self, advice[i])
+      }
     }
 
     invariant keeps_other_words(old self, links, self)
@@ -165,15 +176,17 @@ simd fn Beliefs.consult(edit self, links: [Link], edit advice: [Lanes]) {
     for k in 0..64 { advice[at][k] = given[k] }
     spec before = self
     @store(link, belief)
-    prove advice[at] == given
-    prove every k in 0..64 {
-      belief[k] - given[k] == own_belief(old self, link, (old advice)[at], k)
-    }
+    proof if is_ready {
+      prove advice[at] == given
+      prove every k in 0..64 {
+        belief[k] - given[k] == own_belief(old self, link, (old advice)[at], k)
+      }
 
-    prove every k in 0..64 { given[k].abs() <= limit }
-    prove every k in 0..64 { own_belief(self, link, given, k) == belief[k] - given[k] }
-    prove is_link_advised_anew(old self, (old advice)[at], link, self, given)
-    prove every i in 0..at { is_word_kept(before, links[i].word, self) }
+      prove every k in 0..64 { given[k].abs() <= limit }
+      prove every k in 0..64 { own_belief(self, link, given, k) == belief[k] - given[k] }
+      prove is_link_advised_anew(old self, (old advice)[at], link, self, given)
+      prove every i in 0..at { is_word_kept(before, links[i].word, self) }
+    }
   }
 }
 

@@ -4,9 +4,9 @@
 // cells as charged ones, so its cells are weak, and one far up a slope holds nearly all of one
 // kind.
 
-import ../code/decoder { Confidences, are_within, max_confidence }
+import ../code/decoder { Confidences, Lanes, are_within, max_confidence }
 import ../code/exact
-import ../code/matrix { Cells, cell_count, is_one, word_count }
+import ../code/matrix { Cells, cell_count, word_count }
 import ./reading { Reading }
 import ./valley { Valley }
 
@@ -22,6 +22,7 @@ pub fn combine(
   require not readings.is_empty(), snapshots.size == readings.size
 
   claim are_within(confidences, -max_confidence, max_confidence)
+  claim before exact.sum(a, b) { exact.fits(a + b) }
 
   order = List.filled_by(readings.size, at => at).sorted_by(at => readings[at].ones)
   edges = [0] + order.map(at => Int(readings[at].ones)) + [cell_count]
@@ -49,36 +50,31 @@ fn band_confidence(valley: Valley, low_ones: Int, high_ones: Int) -> Confidence 
 }
 
 simd fn raise_zeros(cells: Cells, step: i8, edit confidences: Confidences) {
-  proved require 0 <= step and are_within(confidences, -128, 127 - step)
-  claim every word in 0..word_count {
-    every k in 0..64 {
-      confidences[word][k]
-        == (old confidences)[word][k] + if is_one(cells, word, k) { 0 } else { step }
-    }
+  spec has_room = 0 <= step and are_within(old confidences, -128, 127 - step)
+
+  claim before exact.sum(a, b) {
+    if has_room { exact.fits(a + b) }
   }
 
-  for word in 0..word_count {
-    invariant every other in 0..word_count {
-      every k in 0..64 {
-        confidences[other][k]
-          == (old confidences)[other][k]
-            + if other < word and not is_one(cells, other, k) { step } else { 0 }
-      }
-    }
+  claim every word in 0..word_count { is_raised((old confidences)[word], step, confidences[word]) }
 
-    proof matrix.word_has_cells(cells, word)
+  for word in 0..word_count {
+    invariant every done in 0..word { is_raised((old confidences)[done], step, confidences[done]) }
+    invariant every later in word..word_count { confidences[later] == (old confidences)[later] }
+
     bits = cells.load_le64(word * 8)
     var steps = [i8(0); 64]
     for k in 0..64 {
       steps[k] = if ((bits >> k) & 1) == 0 { step } else { 0 }
     }
 
-    prove every k in 0..64 {
-      steps[k] == if is_one(cells, word, k) { 0 } else { step }
-    }
-
     for k in 0..64 {
       confidences[word][k] = exact.sum(confidences[word][k], steps[k])
     }
   }
+}
+
+// Whether each lane either stayed as it was or rose by the step.
+spec fn is_raised(before: Lanes, step: i8, after: Lanes) -> Bool {
+  every k in 0..64 { after[k] == before[k] or after[k] == before[k] +% step }
 }

@@ -28,6 +28,22 @@ spec fn has_room(beliefs: Beliefs, links: [Link], advice: [Lanes]) -> Bool {
   }
 }
 
+// Whether these rows of a group's advice hold each cell's own belief instead.
+spec fn holds_own_beliefs(
+  beliefs: Beliefs,
+  links: [Link],
+  advice: [Lanes],
+  rows: [Lanes],
+  from: Int,
+  to: Int,
+) -> Bool {
+  require 0 <= from, to <= links.size, advice.size == links.size, rows.size == links.size
+
+  every at in from..to {
+    every k in 0..64 { rows[at][k] == own_belief(beliefs, links[at], advice[at], k) }
+  }
+}
+
 // What consulting a group does: it swaps that group's advice for new, and changes nothing else.
 spec fn is_advised_anew(
   before: Beliefs,
@@ -125,6 +141,10 @@ spec fn is_sparse(checks: [List<Link>]) -> Bool {
 }
 
 spec fn all_limits(checks: [List<Link>], word: Int) -> Int {
+  require 0 <= word < word_count
+
+  claim result == range_list(0, checks.size).sum(group => limit_in(checks[group], word))
+
   checks.sum(links => limit_in(links, word))
 }
 
@@ -206,7 +226,7 @@ proof fn there_is_room(
 }
 
 proof fn others_are_limited(advice: [List<Lanes>], group: Int, word: Int, cell: Int) {
-  require advice.size == groups.size, 0 <= group < groups.size
+  require advice.size == groups.size, 0 <= group < groups.size, 0 <= word < word_count
   require every other in 0..groups.size {
     advice_to(groups[other], advice[other], word, cell).abs() <= limit_in(groups[other], word)
   }
@@ -222,8 +242,6 @@ proof fn others_are_limited(advice: [List<Lanes>], group: Int, word: Int, cell: 
     other => advice_to(groups[other], advice[other], word, cell),
   )
   sum_without(range_list(0, groups.size), group, other => limit_in(groups[other], word))
-  prove all_limits(groups, word)
-    == range_list(0, groups.size).sum(other => limit_in(groups[other], word))
   prove others.sum(other => advice_to(groups[other], advice[other], word, cell))
     <= others.sum(other => limit_in(groups[other], word))
   prove others.sum(other => advice_to(groups[other], advice[other], word, cell))

@@ -1,0 +1,21 @@
+#!/bin/sh
+# Adds this package to a new project, and proves and runs README.md's example there. The package's
+# own tests and proofs pass even if one of its imports or proofs only works from inside it.
+set -eu
+
+package=$PWD
+project=$(mktemp -d)
+trap 'rm -rf "$project"' EXIT
+
+# Prints one of README.md's blocks of code, counting from 1.
+block() { awk -v wanted="$1" '/^```/ { fences++; next } fences == 2 * wanted - 1' "$package/README.md"; }
+
+stet new "$project" tool empty
+cd "$project"
+stet add "$package" local/readlevels
+block 1 > src/main.stet
+block 2 > expected.txt
+stet prove
+stet run src/main.stet > printed.txt
+grep -q 'intact: true' expected.txt
+diff expected.txt printed.txt
