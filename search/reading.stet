@@ -11,6 +11,7 @@ pub type CellCount = Int where 0 <= it <= cell_count
 pub data Reading { threshold: Threshold, failed_checks: CheckCount, ones: CellCount }
 
 pub simd fn Reading.new(threshold: Threshold, cells: Cells) -> Reading {
+  claim never panics
   claim result.threshold == threshold and result.failed_checks == parity.failed_checks(cells)
   claim result.ones == range_list(0, word_count).sum(word => ones_in_word(cells, word))
 
