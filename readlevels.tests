@@ -8,10 +8,10 @@ fn photo(address: Address) -> List<u8> {
   rng.bytes(data_bytes)
 }
 
-// A card that has had eight pages for this many days.
-fn card_after(days: u32, seed: Int = 1, physics: Physics = Physics {}) -> Card {
+// A card that has had its pages for this many days.
+fn card_after(days: u32, seed: Int = 1, physics: Physics = Physics {}, pages: Size = 8) -> Card {
   var faded = Card(seed, physics)
-  for address in 0..8 {
+  for address in 0..pages {
     faded.write(u64(address), encode(u64(address), photo(u64(address))))
   }
 
@@ -46,6 +46,30 @@ test "a page of up to ten years comes back within ten reads" (seed: Int, days: A
   var faded = card_after(days, seed, Physics { page_variation: 0.0 })
   var reader = Reader(usual_threshold)
   with Flash = edit faded { expect reader.recover(0, days, budget: 10).data == photo(0) }
+}
+
+// The limits are about the worst of twelve cards. test/whole_card.sh reads a far larger one.
+test "a whole card comes back in few reads, though its pages fade at different paces" {
+  set_time_limit(120s)
+  (days, page_variation, most_lost, most_reads) =
+    each((u32(3650), 0.02, 1, 385), (u32(365), 0.1, 0, 135), (u32(1825), 0.1, 11, 350))
+
+  var faded = card_after(days, physics: Physics { page_variation }, pages: 128)
+  var reader = Reader(usual_threshold), lost = 0, reads = 0
+  with Flash = edit faded {
+    for address in u64(0)..128 {
+      recovered = reader.recover(address, days, budget: 12) catch failure {
+        lost += 1
+        reads += failure.readings.size
+        continue
+      }
+
+      expect recovered.data == photo(address)
+      reads += recovered.readings.size
+    }
+  }
+
+  expect lost <= most_lost and reads <= most_reads
 }
 
 test "a recovery reports its reads, and remembers the valley" with Flash = card_after(3650) {

@@ -1,5 +1,6 @@
 // Times recoveries at several ages. The simulated card is far slower than the recovery, so its
-// reads are recorded first, and then played back against the clock.
+// reads are recorded first, and then played back against the clock. An argument sets how many
+// times.
 
 import random
 import readlevels { Reader }
@@ -8,7 +9,7 @@ import readlevels/flash { Address, Cells, Flash, Threshold }
 
 // Together these make 1 GiB at each age.
 const page_count: Address = 4096
-const replays = 64
+const usual_replays = 64
 
 const budget = 12
 
@@ -33,7 +34,14 @@ Recorder is Flash {
   }
 }
 
-fn main() {
+type Replays = u16 where it > 0
+
+fn main() -> u8 {
+  replays = replays_asked_for() else {
+    Log.line("usage: bench [REPLAYS]")
+    return 2
+  }
+
   for days in [u32(0), 30, 365, 1825, 3650] {
     var recorder = Recorder { source: card_after(days) }
     lost = with Flash = edit recorder { count_lost_pages(days) }
@@ -51,6 +59,16 @@ fn main() {
     speed =
       "{micros.to_fixed(1)} us a page, {(F64(readlevels.data_bytes) / micros).to_fixed(0)} MB/s"
     Console.print("{days} days: {lost} of {page_count} lost, {reads.to_fixed(2)} reads and {speed}")
+  }
+
+  0
+}
+
+fn replays_asked_for() -> Replays? {
+  match Env.args() {
+    [] => usual_replays
+    [count] => Replays.of(try count.to_int())
+    else => none
   }
 }
 
