@@ -70,11 +70,10 @@ pub fn Decoder.repair(edit self, confidences: Confidences) -> Cells? {
   @start(confidences)
   var fewest_failed = matrix.check_count, idle_sweeps = 0
   for _ in 0..max_sweeps {
+    // Each belief is always its cell's confidence plus all of its advice, which is limited.
     invariant if in_range { adds_up(@beliefs.value, confidences, @advice) }
 
     for group, links in groups {
-      invariant if in_range { adds_up(@beliefs.value, confidences, @advice) }
-
       spec (beliefs, advice) = (@beliefs.value, @advice)
       proof if in_range { there_is_room(beliefs, confidences, advice, group) }
       @beliefs.consult(links, edit @advice[group])
@@ -98,15 +97,7 @@ pub fn Decoder.repair(edit self, confidences: Confidences) -> Cells? {
 simd fn Decoder.start(edit self, confidences: Confidences) {
   claim adds_up(@beliefs.value, confidences, @advice)
 
-  for word in 0..word_count {
-    invariant every done in 0..word {
-      @beliefs.turns[done] == 0
-        and every k in 0..64 { @beliefs.doubled[done][k] == confidences[done][k] }
-    }
-
-    @beliefs.store(Link { word, turn: 0 }, confidences[word])
-  }
-
+  for word in 0..word_count { @beliefs.store(Link { word, turn: 0 }, confidences[word]) }
   for edit given in @advice { given.fill([0; 64]) }
   proof adds_up_at_first(@beliefs.value, confidences, @advice)
 }
@@ -151,6 +142,7 @@ simd fn Beliefs.consult(edit self, links: [Link], edit advice: [Lanes]) {
   }
 
   for at, link in links {
+    // The links that are done have their new advice, and the rest still hold their own beliefs.
     invariant if is_ready {
       holds_own_beliefs(old self, links, old advice, advice, at, links.size)
     }
@@ -160,8 +152,6 @@ simd fn Beliefs.consult(edit self, links: [Link], edit advice: [Lanes]) {
         is_link_advised_anew(old self, (old advice)[i], links[i], self, advice[i])
       }
     }
-
-    invariant keeps_other_words(old self, links, self)
 
     limit = advice_limit(link.word)
     var belief = [i8(0); 64], given = [i8(0); 64]
@@ -174,7 +164,6 @@ simd fn Beliefs.consult(edit self, links: [Link], edit advice: [Lanes]) {
     }
 
     for k in 0..64 { advice[at][k] = given[k] }
-    spec before = self
     @store(link, belief)
     proof if is_ready {
       prove advice[at] == given
@@ -183,9 +172,6 @@ simd fn Beliefs.consult(edit self, links: [Link], edit advice: [Lanes]) {
       }
 
       prove every k in 0..64 { given[k].abs() <= limit }
-      prove every k in 0..64 { own_belief(self, link, given, k) == belief[k] - given[k] }
-      prove is_link_advised_anew(old self, (old advice)[at], link, self, given)
-      prove every i in 0..at { is_word_kept(before, links[i].word, self) }
     }
   }
 }

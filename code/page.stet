@@ -43,7 +43,6 @@ pub proof fn gives_what_was_encoded(address: Address, data: [u8], cells: Cells) 
   claim if verified_data(address, cells) is some(found) { found == data }
 
   if verified_data(address, cells) is some(found) {
-    prove every word in 0..512 { found.load_le64(word * 8) == data.load_le64(word * 8) }
     prove every at in 0..4096 { found[at] == data[at] } by {
       loads_same(found, at / 8 * 8, data, at / 8 * 8)
     }

@@ -17,8 +17,6 @@ pub simd fn Reading.new(threshold: Threshold, cells: Cells) -> Reading {
 
   var ones = 0
   for word in 0..word_count {
-    invariant ones == range_list(0, word).sum(done => ones_in_word(cells, done))
-
     proof matrix.word_has_cells(cells, word)
     proof parity.ones_are_counted(cells.load_le64(word * 8))
     prove cells.load_le64(word * 8).count_ones() == ones_in_word(cells, word)

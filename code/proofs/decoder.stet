@@ -193,7 +193,6 @@ proof fn adds_up_at_first(beliefs: Beliefs, confidences: Confidences, advice: [L
   prove every word in 0..word_count {
     every cell in 0..64 { cell_adds_up(beliefs, confidences, advice, word, cell) }
   } by {
-    prove every group in 0..groups.size { advice_to(groups[group], advice[group], word, cell) == 0 }
     prove all_advice_to(advice, word, cell) == 0
   }
 }
@@ -219,8 +218,6 @@ proof fn there_is_room(
   } by {
     (word, cell) = (links[at].word, (k + links[at].turn) % 64)
     prove cell_adds_up(beliefs, confidences, advice, word, cell)
-    prove advice_to(links, advice[group], word, cell) == advice[group][at][k]
-    prove beliefs.of_cell(word, k + links[at].turn) == beliefs.of_cell(word, cell)
     others_are_limited(advice, group, word, cell)
   }
 }
@@ -270,7 +267,6 @@ proof fn still_adds_up(
   } by {
     (was, now) =
       (advice_to(links, old_advice[group], word, cell), advice_to(links, advice[group], word, cell))
-    prove cell_adds_up(before, confidences, old_advice, word, cell)
     prove all_advice_to(advice, word, cell) - now
         == all_advice_to(old_advice, word, cell) - was by {
       sum_differs_at(
