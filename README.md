@@ -43,7 +43,7 @@ demo/main.stet reads a card back over twenty years, and charts one rescue. To bu
 code/ has the page format and the decoders, and search/ has the valley, the steering, the confidences and the memory.
 
 ## How well it does
-bench/main.stet recovers 4,096 simulated pages at each age with a budget of 12, 64 times over, which makes 1 GiB. These times are for one core with AVX-512, and leave out the reads themselves.
+bench/main.stet recovers 4,096 simulated pages at each age with a budget of 12, 64 times over, which makes 1 GiB. An argument changes the 64. These times are for one core with AVX-512, and leave out the reads themselves.
 
 | Age | Pages lost | Reads a page | Time a page |
 |-|-:|-:|-:|
@@ -57,11 +57,22 @@ One read is enough while up to about 0.8% of its bits are wrong. Several reach a
 
 ## What's proved
 These hold for each call of `recover`, whatever the flash answers.
-- It reads only the page that was asked for, never twice at one threshold, and no more often than the budget allows. It only says that the budget is spent if it is.
-- It returns data only from cells that fail no parity check and match their checksum. Both are checked on every call, and the proof is that nothing gets around those checks. Counting the failed checks and unscrambling the data are only tested.
-- A failure leaves the remembered thresholds as they were. A success changes only the one for similar ages, and the next recovery at such an age reads there first.
+- **Reads.** It reads only the page that was asked for, never twice at one threshold, no more often than the budget allows, and not again after a fault.
+- **Data.** It returns data only from cells that fail no parity check and match their checksum. Both are checked on every call, and the proof is that the checks are right and that nothing gets around them. The data is what `encode` was given, if the cells' first 4,096 bytes were restored exactly. That wrong cells don't pass both checks by chance is very likely, and can't be proved.
+- **Giving up.** It only says that the budget is spent if it is, and that every threshold was tried if all 256 were. It reports a fault exactly when the flash did. It never gives up on a read whose parity and checksum already pass.
+- **Readings.** Whether it succeeds or fails, it lists each read that the flash completed, in order, with its true counts of failed checks and of ones.
+- **The memory.** A failure leaves the remembered thresholds as they were. A success changes only the one for similar ages, and the next recovery at such an age reads there first. That threshold is the one that failed the fewest checks, or lies between two neighboring reads on opposite sides of the estimated valley. Estimating the valley, and choosing the place between those reads, are only tested.
+- **No crash.** It ends and doesn't panic, as long as the same is true of your `Flash` provider, and memory doesn't run out.
+- **No overflow.** None of the one-byte sums in the confidences and the decoder wraps around.
+
+The claims are on `recover` and its helpers, and in proved.stet. They take the standard library's own claims on trust, such as those about the CRC and sorting.
 
 ## What's only tested
-- That faded pages come back intact, in few reads, and that the remembered threshold is a good one. That's tried on simulated chips of several shapes, and never on a real one.
-- That the parity count and the vectorized decoder agree with plain versions that take a cell at a time.
-- That odd readings don't cause a panic. A few indexes and sums are checked at run time, and `encode` panics if its data isn't 4,096 bytes.
+- That faded pages come back intact, in few reads, and that the remembered threshold is near the valley's real bottom. That's tried on simulated chips of several shapes, and never on a real one.
+- How many pages of a whole card come back, and in how many reads, when they fade at different paces. test/whole_card.sh checks those two columns of the table above, but not the times.
+- That the parity which `encode` writes passes every check, and that the checks cover each cell and share few cells.
+- That the vectorized decoder agrees with a plain version that takes a cell at a time, and that each confidence is about right.
+- Which threshold an age borrows when none is remembered for it.
+- The simulated card, and that the example above works from another project (test/importer.sh).
+
+`encode` checks at run time that its data is 4,096 bytes, and panics if it isn't.

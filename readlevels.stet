@@ -50,6 +50,8 @@ Unrecovered is Shown {
 pub fn encode(address: Address, data: [u8]) -> Cells {
   require data.size == data_bytes
 
+  claim result == page.encode(address, data)
+
   page.encode(address, data)
 }
 
