@@ -107,6 +107,16 @@ test "after one rescue, pages of a similar age take one read" with Flash = card_
   }
 }
 
+test "a read of nonsense doesn't draw the remembered threshold away from a good one" {
+  narrow = Physics { erased: steady(70.0, 2.0), charged: steady(90.0, 2.0), read_noise: 0.2 }
+  (physics, days, first) = each((Physics {}, u32(880), u8(0)), (narrow, u32(0), u8(160)))
+  var faded = card_after(days, seed: each(0..8), physics), reader = Reader(first)
+  with Flash = edit faded {
+    _ = reader.recover(0, days, budget: 10)
+    expect reader.recover(1, days, budget: 1).data == photo(1)
+  }
+}
+
 test "a misleading memory only costs reads" (remembered: Threshold) with Flash = card_after(1825) {
   var reader = Reader(usual_threshold)
   reader.memory.remember(1825, remembered)
