@@ -266,6 +266,35 @@ fn steady(voltage: F64, spread: F64) -> Level {
   Level { voltage, spread, drift: 0.0, widening: 0.0 }
 }
 
+// A chip whose levels each lie `depth` of their own spreads away from the valley's bottom.
+fn valley_at(bottom: Threshold, depth: F64, erased_spread: Int, charged_spread: Int) -> Physics {
+  Physics {
+    erased: steady(F64(bottom) - depth * F64(erased_spread), F64(erased_spread)),
+    charged: steady(F64(bottom) + depth * F64(charged_spread), F64(charged_spread)),
+    read_noise: 0.2,
+  }
+}
+
+type Spread = Int where 2 <= it <= 16
+
+test "on any chip, the remembered threshold reads about as well as the best that was tried" (
+  seed: Int,
+  first: Threshold,
+  bottom: Threshold,
+  erased_spread: Spread,
+  charged_spread: Spread,
+) {
+  physics = valley_at(bottom, depth: each(2.6, 6.0), erased_spread, charged_spread)
+  var chip = card_after(0, seed, physics, pages: 1), reader = Reader(first)
+  with Flash = edit chip {
+    best = reading.best(reader.recover(0, age_days: 0, budget: 40).readings)
+    again = reader.recover(0, age_days: 0, budget: 40).readings[0]
+
+    // The worst of 30,000 such chips failed under 400 more. Nonsense fails about 2,000.
+    expect again.failed_checks <= best.failed_checks + 500
+  }
+}
+
 test "a failure says why in words" {
   readings: List<Reading> = [Reading { threshold: 128, failed_checks: 2000, ones: 0 }]
   (reason, words) = each(

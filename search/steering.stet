@@ -56,6 +56,8 @@ pub fn best_threshold(readings: [Reading], valley: Valley) -> Threshold {
   claim result == best(readings).threshold or any below in readings {
     any above in readings {
       are_around_bottom(readings, valley, below, above)
+        and makes_sense(below)
+        and makes_sense(above)
         and below.threshold <= result <= above.threshold
     }
   }
@@ -79,6 +81,9 @@ spec fn are_around_bottom(
   F64(below.ones) <= valley.center <= F64(above.ones)
     and every other in readings { not (below.threshold < other.threshold < above.threshold) }
 }
+
+// Whether a read failed far fewer checks than the 2,016 that nonsense does.
+spec fn makes_sense(taken: Reading) -> Bool { taken.failed_checks <= 1824 }
 
 fn unread_gaps(readings: [Reading]) -> List<Gap> {
   claim every gap in result {
