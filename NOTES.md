@@ -18,7 +18,7 @@
 - A recovery gives up only when its budget is spent, all 256 thresholds have been read, or the flash reports a fault. A faulty read isn't retried, or listed among the readings. If the budget runs out at the 256th threshold, the reason given is that every one was tried.
 - Ages are similar if they're in the same band: 0 days, 1, 2 to 3, 4 to 7 and so on. The latest success in a band sets its threshold.
 - An age whose band has no threshold starts from the nearest band that has one, the younger in a tie, or else from the usual threshold.
-- The remembered threshold may lie between two that were read, if they were on opposite sides of the valley.
+- The remembered threshold may lie between two that were read, if they were on opposite sides of the valley and neither was nonsense. Otherwise it's the best one read, even where an unread one would be better.
 - While every read is nonsense, the search heads for the threshold where half of the cells read as ones.
 - An erased page, or one that was encoded for another address, fails like a hopeless one, after its whole budget.
 - The simulated card reports a fault for an address that was never written.

@@ -50,8 +50,8 @@ bench/main.stet recovers 4,096 simulated pages at each age with a budget of 12, 
 | New | 0 | 1.00 | 4 µs |
 | 30 days | 0 | 1.00 | 9 µs |
 | 1 year | 0 | 1.00 | 10 µs |
-| 5 years | 0 | 1.15 | 99 µs |
-| 10 years | 3 | 2.82 | 376 µs |
+| 5 years | 0 | 1.16 | 99 µs |
+| 10 years | 2 | 2.79 | 376 µs |
 
 One read is enough while up to about 0.8% of its bits are wrong. Several reach about 1.9% at the best threshold. The confidences suppose that the valley is symmetric, so if one level is three times as wide as the other, a quarter of pages are already lost at 1.5%.
 
@@ -61,7 +61,7 @@ These hold for each call of `recover`, whatever the flash answers.
 - **Data.** It returns data only from cells that fail no parity check and match their checksum. Both are checked on every call, and the proof is that the checks are right and that nothing gets around them. The data is what `encode` was given, if the cells' first 4,096 bytes were restored exactly. That wrong cells don't pass both checks by chance is very likely, and can't be proved.
 - **Giving up.** It only says that the budget is spent if it is, and that every threshold was tried if all 256 were. It reports a fault exactly when the flash did. It never gives up on a read whose parity and checksum already pass.
 - **Readings.** Whether it succeeds or fails, it lists each read that the flash completed, in order, with its true counts of failed checks and of ones.
-- **The memory.** A failure leaves the remembered thresholds as they were. A success changes only the one for similar ages, and the next recovery at such an age reads there first. That threshold is the one that failed the fewest checks, or lies between two neighboring reads on opposite sides of the estimated valley. Estimating the valley, and choosing the place between those reads, are only tested.
+- **The memory.** A failure leaves the remembered thresholds as they were. A success changes only the one for similar ages, and the next recovery at such an age reads there first. That threshold is the one that failed the fewest checks, or lies between two neighboring reads on opposite sides of the estimated valley, neither of which was nonsense. Estimating the valley, and choosing the place between those reads, are only tested.
 - **No crash.** It ends and doesn't panic, as long as the same is true of your `Flash` provider, and memory doesn't run out.
 - **No overflow.** None of the one-byte sums in the confidences and the decoder wraps around.
 

@@ -6,7 +6,7 @@
 import ../code/matrix { cell_count }
 import ../flash { Threshold }
 import ./reading { CellCount, Reading, best }
-import ./valley { Valley }
+import ./valley { Valley, clear_failures }
 
 // How far to move from a known read, as an offset. Each such move multiplies the odds by about 5.
 const stride = 0.8
@@ -17,8 +17,10 @@ const least_hiding_cells = cell_count / 32
 // The thresholds strictly between two ends.
 data Gap { low: End, high: End } where low.threshold + 1 < high.threshold
 
-// A reading, or one that's imagined just outside the chip's range.
-data End { threshold: Int, ones: CellCount } where -1 <= threshold <= 256
+// A reading, or one that's imagined just outside the chip's range. It's clear if it's surely not
+// nonsense.
+data End { threshold: Int, ones: CellCount, is_clear: Bool = false }
+  where if is_clear { 0 <= threshold <= 255 } else { -1 <= threshold <= 256 }
 
 pub spec fn is_read(readings: [Reading], threshold: Int) -> Bool {
   any reading in readings { reading.threshold == threshold }
@@ -47,7 +49,7 @@ pub fn next_threshold(readings: [Reading], valley: Valley?) -> Threshold? {
   gap.threshold_at(0.5)
 }
 
-// Returns the threshold at the valley's bottom if there's a read on each side of that, and
+// Returns the threshold at the valley's bottom if there's a clear read on each side of that, and
 // otherwise the best one that was read. A page is often repaired from two reads on opposite slopes,
 // and if either were remembered, the next page would need two as well.
 pub fn best_threshold(readings: [Reading], valley: Valley) -> Threshold {
@@ -129,7 +131,10 @@ fn gap_above(low: End, readings: [Reading]) -> Gap? {
   if low.threshold + 1 < high.threshold { Gap { low, high } } else { none }
 }
 
-fn End.new(reading: Reading) -> End { End { threshold: reading.threshold, ones: reading.ones } }
+fn End.new(reading: Reading) -> End {
+  is_clear = reading.failed_checks <= clear_failures
+  End { threshold: reading.threshold, ones: reading.ones, is_clear }
+}
 
 // Whether this end is one of the readings, unless it's an imagined one.
 spec fn End.is_from(self, readings: [Reading]) -> Bool {
@@ -149,9 +154,9 @@ fn Gap.hides_middle(self) -> Bool {
   @low.ones <= cell_count / 2 <= @high.ones and @cells() >= least_hiding_cells
 }
 
+// Nonsense looks the same however far off it is, so it can't help to place the bottom.
 fn Gap.brackets(self, valley: Valley) -> Bool {
-  are_ends_real = @low.threshold >= 0 and @high.threshold <= 255
-  are_ends_real and F64(@low.ones) <= valley.center <= F64(@high.ones)
+  @low.is_clear and @high.is_clear and F64(@low.ones) <= valley.center <= F64(@high.ones)
 }
 
 // The offset that's nearest to the valley's bottom, while a stride clear of both ends.

@@ -31,7 +31,7 @@ test "each threshold is chosen exactly once, whatever the reads find" (
 
 test "the best threshold lies between reads on opposite slopes, but never beyond the reads" {
   (thresholds, low, high) =
-    each(([u8(90), 102], 94, 98), ([u8(128), 90], 93, 99), ([u8(88), 90], 90, 90))
+    each(([u8(90), 102], 94, 98), ([u8(128), 90], 90, 90), ([u8(88), 90], 90, 90))
   (readings, _) = read_after(1825, thresholds)
   expect low <= best_threshold(readings, valley.estimate(readings) else panic("no valley")) <= high
 }

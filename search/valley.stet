@@ -17,7 +17,7 @@ const check_noise = 32
 const faint_failures = check_count / 2 - 4 * check_noise
 
 // Nonsense gets down to `faint_failures` by luck now and then, but not to this.
-const clear_failures = check_count / 2 - 6 * check_noise
+pub const clear_failures = check_count / 2 - 6 * check_noise
 
 const cells_per_check = F64(matrix.groups.sum(links => links.size)) / F64(matrix.group_count)
 
