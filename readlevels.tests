@@ -295,6 +295,40 @@ test "on any chip, the remembered threshold reads about as well as the best that
   }
 }
 
+// A card on which about `count` cells of each page are stuck, at one of `values`. Half of those
+// happen to be right.
+type WornCard { source: Card, count: Int, values: List<Bool> }
+
+WornCard is Flash {
+  fn read(edit self, address: Address, threshold: Threshold, edit cells: Cells) -> Flash.read {
+    outcome = with Flash = edit @source { Flash.read(address, threshold, edit cells) }
+    var rng = random.new(@count)
+    for at in 0..@count {
+      cell = rng.below(matrix.cell_count)
+      if plain.is_one(cells, cell) != @values[at % @values.size] { plain.flip(edit cells, cell) }
+    }
+
+    outcome
+  }
+}
+
+test "a page with stuck cells that one read repairs isn't lost by starting somewhere else"
+    with Flash = WornCard { source: card_after(0), count: 560, values: [true] } {
+  (first, budget) = each((usual_threshold, 1), (u8(80), 12))
+  var reader = Reader(first)
+  expect reader.recover(0, age_days: 0, budget).data == photo(0)
+}
+
+test "a page comes back though one of its levels is five times as wide as the other" {
+  // About 1.3% of its cells are wrong at the best threshold.
+  (erased_spread, charged_spread) = each((25, 5), (5, 25))
+  physics = valley_at(128, depth: 2.15, erased_spread, charged_spread)
+  var chip = card_after(0, seed: each(0..3), physics, pages: 1), reader = Reader(usual_threshold)
+  with Flash = edit chip {
+    expect reader.recover(0, age_days: 0, budget: 12).data == photo(0)
+  }
+}
+
 test "a failure says why in words" {
   readings: List<Reading> = [Reading { threshold: 128, failed_checks: 2000, ones: 0 }]
   (reason, words) = each(
