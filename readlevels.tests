@@ -329,6 +329,22 @@ test "a page comes back though one of its levels is five times as wide as the ot
   }
 }
 
+test "a page with up to 1% of its cells wrong comes back, whatever made them wrong" (
+  seed: Int,
+  first: Threshold,
+  erased_spread: Spread,
+  charged_spread: Spread,
+  stuck_at: [Bool; 2],
+) {
+  (depth, count) = each((2.3, 0), (2.6, 200), (2.9, 400), (4.0, 550))
+  physics = valley_at(128, depth, erased_spread, charged_spread)
+  source = card_after(0, seed, physics, pages: 1)
+  var worn = WornCard { source, count, values: copy stuck_at[..] }, reader = Reader(first)
+  with Flash = edit worn {
+    expect reader.recover(0, age_days: 0, budget: 16).data == photo(0)
+  }
+}
+
 test "a failure says why in words" {
   readings: List<Reading> = [Reading { threshold: 128, failed_checks: 2000, ones: 0 }]
   (reason, words) = each(
