@@ -53,7 +53,7 @@ bench/main.stet recovers 4,096 simulated pages at each age with a budget of 12, 
 | 5 years | 0 | 1.16 | 99 µs |
 | 10 years | 2 | 2.79 | 376 µs |
 
-One read is enough while up to about 0.8% of its bits are wrong. Several reach about 1.9% at the best threshold. The confidences suppose that the valley is symmetric, so if one level is three times as wide as the other, a quarter of pages are already lost at 1.5%.
+One read is enough while up to about 0.8% of its bits are wrong. Several reach about 1.9% at the best threshold. That falls to about 1.5% if one level is three times as wide as the other, and to about 1% if it's eight times as wide, or if the wrong cells are stuck at every threshold.
 
 ## What's proved
 These hold for each call of `recover`, whatever the flash answers.

@@ -164,6 +164,10 @@ spec fn are_the_reads(readings: [Reading]) -> Bool {
     }
 }
 
+// With fewer reads, a failed repair usually just needs another, and revising would waste time.
+const reads_before_revising = 4
+const max_revisions = 3
+
 // Returns cells that pass every parity check, if the reads so far are enough to find some.
 fn Reader.repair(edit self, found: Valley, readings: [Reading], snapshots: [Cells]) -> Cells? {
   require not readings.is_empty(), snapshots.size == readings.size
@@ -182,5 +186,13 @@ fn Reader.repair(edit self, found: Valley, readings: [Reading], snapshots: [Cell
   }
 
   confidence.combine(found, readings, snapshots, edit @confidences.value)
-  @decoder.repair(@confidences.value)
+  if @decoder.repair(@confidences.value) is some(cells) { return cells }
+  if readings.size < reads_before_revising { return none }
+
+  for _ in 0..max_revisions {
+    confidence.revise(@decoder.last_guess(), edit @confidences.value)
+    if @decoder.repair(@confidences.value) is some(cells) { return cells }
+  }
+
+  none
 }

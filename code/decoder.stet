@@ -94,6 +94,9 @@ pub fn Decoder.repair(edit self, confidences: Confidences) -> Cells? {
   none
 }
 
+// Returns the cells that the last repair ended on, even if it failed.
+pub fn Decoder.last_guess(self) -> Cells { @beliefs.likeliest_cells() }
+
 simd fn Decoder.start(edit self, confidences: Confidences) {
   claim adds_up(@beliefs.value, confidences, @advice)
 

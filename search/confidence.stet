@@ -4,6 +4,7 @@
 // cells as charged ones, so its cells are weak, and one far up a slope holds nearly all of one
 // kind.
 
+import arrays
 import ../code/decoder { Confidences, Lanes, are_within, max_confidence }
 import ../code/exact
 import ../code/matrix { Cells, cell_count, word_count }
@@ -43,9 +44,39 @@ pub fn combine(
   }
 }
 
+// How many cells of one confidence were guessed to be zeros, and how many ones. Each starts at a
+// half, so that their odds are always finite.
+data Tally { zeros: F64 = 0.5, ones: F64 = 0.5 }
+
+// Replaces each confidence with the odds that the cells which had it show in a guess at the page.
+//
+// `combine` supposes a symmetric valley with no stuck cells, and is too sure of some bands if
+// that's wrong. Even a decoder that fails flips many of their wrong cells, which shows how sure to
+// be.
+pub fn revise(guess: Cells, edit confidences: Confidences) {
+  claim are_within(confidences, -max_confidence, max_confidence)
+
+  var tallies = [Tally {}; 256]
+  for word in 0..word_count {
+    bits = guess.load_le64(word * 8)
+    for k in 0..64 {
+      edit tally = tallies[Int(confidences[word][k]) + 128]
+      if ((bits >> k) & 1) == 0 { tally.zeros += 1.0 } else { tally.ones += 1.0 }
+    }
+  }
+
+  revised = arrays.map(tallies, tally => confidence_of((tally.zeros / tally.ones).ln()))
+  for word in 0..word_count {
+    confidences[word] = arrays.map(confidences[word], former => i8(revised[Int(former) + 128]))
+  }
+}
+
 // Between the offsets a and b, the odds that a cell is a charged one come to exactly `exp(a + b)`.
 fn band_confidence(valley: Valley, low_ones: Int, high_ones: Int) -> Confidence {
-  log_odds = valley.offset(low_ones) + valley.offset(high_ones)
+  confidence_of(valley.offset(low_ones) + valley.offset(high_ones))
+}
+
+fn confidence_of(log_odds: F64) -> Confidence {
   i8((4.0 * log_odds).round().to_int_clamped(-max_confidence, max_confidence))
 }
 

@@ -32,6 +32,16 @@ test "cells are wrong about as often as their confidence says" {
   expect wrong / 2.0 < predicted < wrong * 2.0
 }
 
+test "a revised confidence is the odds that its cells show in the guess" {
+  // Every fourth cell is guessed to be a one in the first half of the page, and none in the second.
+  var guess = [u8(0); 4608], confidences = [[i8(-5); 64]; word_count]
+  guess[..2304].fill(0x11)
+  confidences[..288].fill([27; 64])
+  revise(guess, edit confidences)
+  expect confidences[..288].all(lanes => lanes == [4; 64])  // 4 * ln(3) is 4.4.
+  expect confidences[288..].all(lanes => lanes == [27; 64])
+}
+
 test "confidences stay in the decoder's range when reads contradict each other" (
   others: List<Reading>,
 ) {
