@@ -295,6 +295,14 @@ test "on any chip, the remembered threshold reads about as well as the best that
   }
 }
 
+test "a clear valley near the end of the chip's range is found within the usual budget" {
+  physics = valley_at(each(u8(5), 250), depth: 2.3, erased_spread: 25, charged_spread: 25)
+  var chip = card_after(0, physics: physics, pages: 1), reader = Reader(usual_threshold)
+  with Flash = edit chip {
+    expect reader.recover(0, age_days: 0, budget: 12).data == photo(0)
+  }
+}
+
 // A card on which about `count` cells of each page are stuck, at one of `values`. Half of those
 // happen to be right.
 type WornCard { source: Card, count: Int, values: List<Bool> }
