@@ -303,6 +303,22 @@ test "a clear valley near the end of the chip's range is found within the usual 
   }
 }
 
+type AnySpread = Int where 2 <= it <= 100
+
+// Halving the 256 thresholds would take nine reads at worst.
+test "a valley is found in ten reads, wherever it is and however wide" (
+  seed: Int,
+  first: Threshold,
+  bottom: Threshold,
+  spread: AnySpread,
+) {
+  physics = valley_at(bottom, depth: 2.45, erased_spread: spread, charged_spread: spread)
+  var chip = card_after(0, seed, physics, pages: 1), reader = Reader(first)
+  with Flash = edit chip {
+    expect reader.recover(0, age_days: 0, budget: 10).data == photo(0)
+  }
+}
+
 // A card on which about `count` cells of each page are stuck, at one of `values`. Half of those
 // happen to be right.
 type WornCard { source: Card, count: Int, values: List<Bool> }
