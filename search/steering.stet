@@ -14,6 +14,9 @@ const stride = 0.8
 // A gap with fewer cells can't hide a valley, since the reads at its ends would have shown it.
 const least_hiding_cells = cell_count / 32
 
+// This many reads on one side of the valley mean that the search is creeping.
+const creeping_reads = 3
+
 // The thresholds strictly between two ends.
 data Gap { low: End, high: End } where low.threshold + 1 < high.threshold
 
@@ -34,6 +37,13 @@ pub fn next_threshold(readings: [Reading], valley: Valley?) -> Threshold? {
   }
 
   gaps = unread_gaps(readings)
+
+  // An imagined end has every cell on one side, but a level may lie beyond the chip's range. Each
+  // step toward that end then falls short, and halving gets there sooner.
+  center = valley.map(known => known.center) else F64(cell_count / 2)
+  outer = gaps.first_where(candidate => candidate.is_outermost() and candidate.holds(center))
+  if readings.size >= creeping_reads and outer is some(gap) { return gap.threshold_at(0.5) }
+
   if valley is some(known) {
     gap = try gaps.max_by(candidate => candidate.gain(known))
     return gap.threshold_at(gap.share_at(known, gap.aim(known)))
@@ -150,13 +160,18 @@ fn Gap.width(self) -> Int { @high.threshold - @low.threshold }
 // Noise can give the higher end fewer ones, and the gap then counts as empty.
 fn Gap.cells(self) -> Int { max(@high.ones - @low.ones, 0) }
 
+fn Gap.is_outermost(self) -> Bool { @low.threshold == -1 or @high.threshold == 256 }
+
+// Whether a read with this many ones would lie within the gap.
+fn Gap.holds(self, ones: F64) -> Bool { F64(@low.ones) <= ones <= F64(@high.ones) }
+
 fn Gap.hides_middle(self) -> Bool {
   @low.ones <= cell_count / 2 <= @high.ones and @cells() >= least_hiding_cells
 }
 
 // Nonsense looks the same however far off it is, so it can't help to place the bottom.
 fn Gap.brackets(self, valley: Valley) -> Bool {
-  @low.is_clear and @high.is_clear and F64(@low.ones) <= valley.center <= F64(@high.ones)
+  @low.is_clear and @high.is_clear and @holds(valley.center)
 }
 
 // The offset that's nearest to the valley's bottom, while a stride clear of both ends.
