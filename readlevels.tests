@@ -117,6 +117,24 @@ test "a read of nonsense doesn't draw the remembered threshold away from a good 
   }
 }
 
+// An address's earlier cells pass both of its checks, so no claim would notice if they were reused.
+test "a page that was written again comes back with its new data, and not its old" {
+  days = each(u32(0), 1825, 3650)
+  var faded = Card(seed: 1), reader = Reader(usual_threshold)
+  for version in u64(0)..3 {
+    faded.write(0, encode(0, photo(version)))
+    faded.leave_in_drawer(days)
+    reader.memory = Memory(usual_threshold)
+    with Flash = edit faded {
+      expect reader.recover(0, days, budget: 12).data == photo(version)
+    }
+  }
+}
+
+test "a new reader starts at the chip's usual threshold" (usual: Threshold, days: u32) {
+  expect Reader(usual).memory.suggest(days) == usual
+}
+
 test "a misleading memory only costs reads" (remembered: Threshold) with Flash = card_after(1825) {
   var reader = Reader(usual_threshold)
   reader.memory.remember(1825, remembered)
