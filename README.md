@@ -1,5 +1,5 @@
 # readlevels
-A Stet package that rescues faded flash pages. It rereads a page at different thresholds, and judges each by how many sparse parity checks fail, without knowing the data. It narrows in on the valley between the charge levels, combines the reads into a confidence for each bit, and repairs the weakest. It then remembers the threshold for other pages of a similar age.
+A Stet package that rescues faded flash pages. It rereads a page at different thresholds, and judges each by how many sparse parity checks fail, without knowing the data. It narrows in on the valley between the charge levels, combines the reads into a confidence for each bit, and repairs the weakest. If repairs keep failing, it revises those confidences by what each attempt found. It then remembers the threshold for other pages of a similar age.
 
 ## Using it
 Add the package with `stet add PATH/TO/THIS/FOLDER local/readlevels`.
@@ -53,7 +53,7 @@ bench/main.stet recovers 4,096 simulated pages at each age with a budget of 12, 
 | 5 years | 0 | 1.16 | 99 µs |
 | 10 years | 2 | 2.79 | 376 µs |
 
-One read is enough while up to about 0.8% of its bits are wrong. Several reach about 1.9% at the best threshold. That falls to about 1.5% if one level is three times as wide as the other, and to about 1% if it's eight times as wide, or if the wrong cells are stuck at every threshold.
+One read is enough while up to about 0.8% of its bits are wrong. Several reach about 1.9% at the best threshold. That falls to about 1.5% if one level is three times as wide as the other, and to about 1% if it's eight times as wide, or if the wrong cells are stuck at every threshold. A valley at the very end of the chip's range can only be read from one side, and then reaches little more than one read does.
 
 ## What's proved
 These hold for each call of `recover`, whatever the flash answers.
@@ -68,11 +68,12 @@ These hold for each call of `recover`, whatever the flash answers.
 The claims are on `recover` and its helpers, and in proved.stet. They take the standard library's own claims on trust, such as those about the CRC and sorting.
 
 ## What's only tested
-- That faded pages come back intact, in few reads, and that the remembered threshold is near the valley's real bottom. That's tried on simulated chips of several shapes, and never on a real one.
+- That faded pages come back intact, in few reads, and that the remembered threshold is near the valley's real bottom. That's tried on simulated chips with valleys of many places and shapes, and with stuck cells, but never on a real one.
+- That a page which was written again comes back with its new data. Its old cells would pass both checks too.
 - How many pages of a whole card come back, and in how many reads, when they fade at different paces. test/whole_card.sh checks those two columns of the table above, but not the times.
 - That the parity which `encode` writes passes every check, and that the checks cover each cell and share few cells.
 - That the vectorized decoder agrees with a plain version that takes a cell at a time, and that each confidence is about right.
-- Which threshold an age borrows when none is remembered for it.
+- Where a recovery starts when no threshold is remembered for its age.
 - The simulated card, and that the example above works from another project (test/importer.sh).
 
 `encode` checks at run time that its data is 4,096 bytes, and panics if it isn't.
