@@ -4,7 +4,6 @@
 // cells as charged ones, so its cells are weak, and one far up a slope holds nearly all of one
 // kind.
 
-import arrays
 import ../code/decoder { Confidences, Lanes, are_within, max_confidence }
 import ../code/exact
 import ../code/matrix { Cells, cell_count, word_count }
@@ -65,9 +64,11 @@ pub fn revise(guess: Cells, edit confidences: Confidences) {
     }
   }
 
-  revised = arrays.map(tallies, tally => confidence_of((tally.zeros / tally.ones).ln()))
+  revised = tallies.map(tally => confidence_of((tally.zeros / tally.ones).ln()))
   for word in 0..word_count {
-    confidences[word] = arrays.map(confidences[word], former => i8(revised[Int(former) + 128]))
+    for k in 0..64 {
+      confidences[word][k] = revised[Int(confidences[word][k]) + 128]
+    }
   }
 }
 
