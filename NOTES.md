@@ -1,21 +1,16 @@
 # Notes
 
 ## Open questions
-- **Do "never twice" and the budget span recoveries?** They're taken to cover one recovery of a page. Otherwise a page that had been read once could never again be read at its best threshold. A caller who retries a failed page starts afresh, with a new budget, and so mostly repeats the same reads. Three tries with a budget of 2 can lose a page that one try with 3 rescues. The alternative is a recovery that can be resumed.
-- **How many charge levels does a cell have?** The spec speaks of one threshold and one valley, so it has two, and holds one bit.
-- **Who knows a page's age?** The caller, who gives it in days. A wrong age can cost reads, but can't make the data wrong.
-- **Should a page that can never pass give up early?** Today an erased page, or one that was encoded for another address, uses its whole budget, even after a read that fails no parity check. Stopping would save reads, but needs a new reason for failing.
-- **Can a chip answer `done` with the wrong cells?** It's taken to report such a read as a fault. One that doesn't can't make the data wrong, but a single blank read can cost over 100 more, and a single read of another page can lose this one until it's retried.
-- **Should a page that's repaired at once be read again, to find a better threshold?** It isn't, to keep reads few. So a new page that borrows an old page's threshold remembers that one, for as long as one read is enough there.
-- **Should `encode` take a short last page?** It panics on anything but 4,096 bytes, so the caller has to pad, and to keep the true length.
+None.
 
 ## Rules that must always hold
-1. A recovery never reads my page twice at the same threshold.
-2. A recovery never reads my page more often than its budget allows, and reads no other page.
-3. Data is handed to me as good only when its parity and its checksum both pass.
-4. A failed recovery never alters the remembered thresholds.
-5. A faded page that still has a clear valley comes back exactly as I wrote it. README.md says how many wrong cells that allows.
-6. Once a page has been rescued, others of a similar age start from its best threshold.
+1. My page is never read twice at the same threshold in one recovery, or in one rescue over all its runs.
+2. Neither reads my page more often than its budget allows, or reads a page that I didn't ask for.
+3. Data is handed to me as good only when its parity and its checksum both pass. A rescue hands each page over once.
+4. Only a page that comes back alters the remembered thresholds.
+5. A faded page that still has a clear valley comes back exactly as I wrote it. README.md says how many wrong cells that allows. If a rescue sets it aside as looking blank, that's once I ask to try it.
+6. Once a page has come back, others of a similar age start from its best threshold.
+7. A run never reads more than its allowance. How I split my reads among runs makes no difference to the reads made, the pages returned or the thresholds remembered.
 
 ## Other rules
 - Every read counts against the budget, including the first. A budget of 0 fails without reading.
@@ -24,5 +19,20 @@
 - An age whose band has no threshold starts from the nearest band that has one, the younger in a tie, or else from the usual threshold.
 - The remembered threshold may lie between two that were read, if they were on opposite sides of the valley and neither was nonsense. Otherwise it's the best one read, even where an unread one would be better.
 - While every read is nonsense, the search heads for the threshold where half of the cells read as ones.
-- An erased page, or one that was encoded for another address, fails like a hopeless one, after its whole budget.
+- A page that was encoded for another address fails like a hopeless one, after its whole budget. So does an erased page, unless a rescue sets it aside.
+- A new recovery or rescue of a page starts afresh, with a new budget, and may repeat an earlier one's thresholds.
+- A page that's repaired isn't read again to find a better threshold.
+- A cell holds one bit.
+- The caller gives a page's age, in days. A wrong age can cost reads, but can't make the data wrong.
+- A chip has to report a bad read as a fault. One that answers `done` with the wrong cells can cost reads or lose the page, but can't make the data wrong.
 - The simulated card reports a fault for an address that was never written.
+
+## Other rules of a rescue
+- A list that has an address twice is refused, whatever the ages. The address named is the first that's met for a second time.
+- Pages take turns in rounds of eight reads. Each read goes to a waiting page in the lowest round, the earliest in the list. Unspent allowance isn't carried over.
+- A page's first read is where the remembered thresholds suggest at that moment. From there it goes as a single recovery would, and it's lost as soon as one of the three reasons is true.
+- A fault loses only that page. It uses one read of the allowance, and counts in the total.
+- A page looks blank if its first read didn't bring it back and at least 35,021 of its cells (95%) read as ones, even if that read spent its budget.
+- Asking to try the blank-looking pages covers those that look blank at that moment. They keep their first read, and so rejoin the first round, and are never set aside again. One whose budget is spent is lost at once.
+- A list may have 262,144 pages, and a longer one isn't refused. Many small runs take about as long as one large one.
+- A rescue keeps no cells or data for a page that's back or lost, just its readings.
