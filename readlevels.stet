@@ -120,37 +120,14 @@ pub fn Reader.recover(edit self, address: Address, age_days: u32, budget: Size) 
       and result.threshold == steering.best_threshold(result.readings, found)
   }
 
-  var readings = List<Reading>(), snapshots = List<Cells>()
-  var threshold = @memory.suggest(age_days)
-  for attempt in 0..budget {
-    // The next threshold is in no reading, and the readings have just those that were read.
-    invariant not steering.is_read(readings, threshold)
-    invariant every tried: Threshold {
-      (Flash.read(threshold: tried) called) == steering.is_read(readings, tried)
+  var recovery = Recovery(address, age_days, budget)
+  loop {
+    if recovery.stage is :failed(reason) {
+      fail Unrecovered { reason, readings: recovery.readings }
     }
 
-    invariant are_the_reads(readings) and Flash.read never returned :fault
-
-    snapshots.push([0; matrix.page_bytes])
-    if Flash.read(address, threshold, edit snapshots[attempt]) is :fault {
-      fail Unrecovered { reason: :flash_fault, readings }
-    }
-
-    readings.push(Reading(threshold, snapshots[attempt]))
-    estimate = valley.estimate(readings)
-    if estimate is some(found)
-        and @repair(found, readings, snapshots) is some(cells)
-        and page.verified_data(address, cells) is some(data) {
-      best = steering.best_threshold(readings, found)
-      @memory.remember(age_days, best)
-      return Recovered { data, threshold: best, readings }
-    }
-
-    threshold = steering.next_threshold(readings, estimate)
-      else fail Unrecovered { reason: :every_threshold_tried, readings }
+    if @advance(edit recovery) is some(recovered) { return recovered }
   }
-
-  fail Unrecovered { reason: :budget_spent, readings }
 }
 
 // Whether there's one reading for each read that wasn't a fault, in order, and each is of the cells
@@ -162,6 +139,66 @@ spec fn are_the_reads(readings: [Reading]) -> Bool {
     and every Flash.read(_, threshold, cells) returned outcome {
       outcome is :fault or readings.has(Reading(threshold, cells))
     }
+}
+
+// The recovery of one page, which can be left between any two reads and carried on later.
+internal type Recovery {
+  pub readonly address: Address,
+  pub readonly age_days: u32,
+  pub readonly budget: Size,
+  pub readonly stage: Stage,
+  pub readonly readings: List<Reading> = [],
+
+  // The cells behind each reading, until the recovery ends.
+  snapshots: List<Cells> = [],
+
+  // This is none before the first read, which goes by what's remembered when it's made.
+  next_threshold: Threshold? = none,
+}
+
+internal type Stage = unfinished | succeeded | failed(Reason)
+
+internal fn Recovery.new(address: Address, age_days: u32, budget: Size) -> Recovery {
+  stage: Stage = if budget == 0 { :failed(:budget_spent) } else { :unfinished }
+  Recovery { address, age_days, budget, stage }
+}
+
+// Makes a recovery's next read, and returns the page if that brings it back.
+internal fn Reader.advance(edit self, edit recovery: Recovery) -> Recovered? uses Flash {
+  require recovery.stage is :unfinished
+
+  threshold = recovery.next_threshold else @memory.suggest(recovery.age_days)
+  latest = recovery.snapshots.size
+  recovery.snapshots.push([0; matrix.page_bytes])
+  if Flash.read(recovery.address, threshold, edit recovery.snapshots[latest]) is :fault {
+    recovery.end(:failed(:flash_fault))
+    return none
+  }
+
+  recovery.readings.push(Reading(threshold, recovery.snapshots[latest]))
+  estimate = valley.estimate(recovery.readings)
+  if estimate is some(found)
+      and @repair(found, recovery.readings, recovery.snapshots) is some(cells)
+      and page.verified_data(recovery.address, cells) is some(data) {
+    best = steering.best_threshold(recovery.readings, found)
+    @memory.remember(recovery.age_days, best)
+    recovery.end(:succeeded)
+    return Recovered { data, threshold: best, readings: recovery.readings }
+  }
+
+  recovery.next_threshold = steering.next_threshold(recovery.readings, estimate)
+  if recovery.next_threshold is none {
+    recovery.end(:failed(:every_threshold_tried))
+  } else if recovery.readings.size == recovery.budget {
+    recovery.end(:failed(:budget_spent))
+  }
+
+  none
+}
+
+fn Recovery.end(edit self, stage: Stage) {
+  @stage = stage
+  @snapshots = []
 }
 
 // With fewer reads, a failed repair usually just needs another, and revising would waste time.
