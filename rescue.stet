@@ -1,0 +1,81 @@
+// Rescues many pages a little at a time, so that hopeless ones don't eat the reads that easier ones
+// need.
+//
+// List the pages in a `Rescue`, and call `run` with as many reads as you can spare, as often as you
+// like.
+
+pub module
+
+import ./flash { Address, Flash }
+import ./readlevels { Reader, Reading, Reason, Recovered, Recovery }
+
+const reads_per_round = 8
+
+pub data Page { address: Address, age_days: u32 }
+
+// A good page, with all that a single recovery returns.
+pub data Rescued { address: Address, recovered: Recovered }
+
+pub data ListedTwice { address: Address }
+
+ListedTwice is Shown {
+  fn text(self) -> Text { "page {@address} is listed twice" }
+}
+
+// It's unique, since a copy would repeat this one's reads and hand its pages over again.
+pub unique type Rescue {
+  entries: Map<Address, Entry> = Map(),
+
+  // The next turn of each page that's waiting.
+  queue: Heap<Turn> = Heap(),
+}
+
+// `position` is the page's place in the caller's list.
+type Entry { position: Size, recovery: Recovery }
+
+data Turn { round: Size, position: Size, address: Address }
+
+// Starts a rescue in which each page may be read `budget` times, over all runs. It reads nothing.
+pub fn Rescue.new(pages: [Page], budget: Size) -> Rescue fails ListedTwice {
+  var rescue = Rescue {}
+  for position, page in pages {
+    if rescue.entries.has(page.address) { fail ListedTwice { address: page.address } }
+    rescue.entries[page.address] = Entry {
+      position,
+      recovery: Recovery(page.address, page.age_days, budget),
+    }
+
+    rescue.place(page.address)
+  }
+
+  rescue
+}
+
+// Reads until the allowance is spent or no page is waiting, and hands over the pages that came
+// back, in that order. The rescue doesn't keep their data.
+pub fn Rescue.run(edit self, edit reader: Reader, allowance: Size) -> List<Rescued> uses Flash {
+  var rescued = List<Rescued>()
+  for _ in 0..allowance {
+    Turn { address, .. } = @queue.pop(is_earlier) else break
+    if reader.advance(edit @entries[address].recovery) is some(recovered) {
+      rescued.push(Rescued { address, recovered })
+    }
+
+    @place(address)
+  }
+
+  rescued
+}
+
+// Puts a page where its state calls for.
+fn Rescue.place(edit self, address: Address) {
+  entry = @entries[address]
+  if entry.recovery.stage is :unfinished { @queue.push(entry.turn(), is_earlier) }
+}
+
+fn Entry.turn(self) -> Turn {
+  round = @recovery.readings.size / reads_per_round
+  Turn { round, position: @position, address: @recovery.address }
+}
+
+fn is_earlier(a: Turn, b: Turn) -> Bool { (a.round, a.position) < (b.round, b.position) }
