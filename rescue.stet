@@ -16,6 +16,14 @@ pub data Page { address: Address, age_days: u32 }
 // A good page, with all that a single recovery returns.
 pub data Rescued { address: Address, recovered: Recovered }
 
+pub type State = waiting | back | lost(Reason)
+
+// `readings` has each read of the page that the flash completed, in order.
+pub data Progress { state: State, readings: List<Reading> }
+
+// How many pages are in each state.
+pub data Counts { waiting: Size, back: Size, lost: Size }
+
 pub data ListedTwice { address: Address }
 
 ListedTwice is Shown {
@@ -28,6 +36,12 @@ pub unique type Rescue {
 
   // The next turn of each page that's waiting.
   queue: Heap<Turn> = Heap(),
+
+  back_count: Size = 0,
+  lost_count: Size = 0,
+
+  // The reads of all runs so far, including faults.
+  pub readonly total_reads: Size = 0,
 }
 
 // `position` is the page's place in the caller's list.
@@ -57,6 +71,7 @@ pub fn Rescue.run(edit self, edit reader: Reader, allowance: Size) -> List<Rescu
   var rescued = List<Rescued>()
   for _ in 0..allowance {
     Turn { address, .. } = @queue.pop(is_earlier) else break
+    @total_reads += 1
     if reader.advance(edit @entries[address].recovery) is some(recovered) {
       rescued.push(Rescued { address, recovered })
     }
@@ -67,10 +82,32 @@ pub fn Rescue.run(edit self, edit reader: Reader, allowance: Size) -> List<Rescu
   rescued
 }
 
-// Puts a page where its state calls for.
+// Returns none if the page wasn't listed.
+pub fn Rescue.progress(self, address: Address) -> Progress? {
+  entry = try @entries.get(address)
+  Progress { state: entry.state(), readings: entry.recovery.readings }
+}
+
+pub fn Rescue.counts(self) -> Counts {
+  Counts { waiting: @queue.size, back: @back_count, lost: @lost_count }
+}
+
+// Queues or counts a page, as its state calls for.
 fn Rescue.place(edit self, address: Address) {
   entry = @entries[address]
-  if entry.recovery.stage is :unfinished { @queue.push(entry.turn(), is_earlier) }
+  match entry.state() {
+    :waiting => @queue.push(entry.turn(), is_earlier)
+    :back => @back_count += 1
+    :lost(_) => @lost_count += 1
+  }
+}
+
+fn Entry.state(self) -> State {
+  match @recovery.stage {
+    :unfinished => :waiting
+    :succeeded => :back
+    :failed(reason) => :lost(reason)
+  }
 }
 
 fn Entry.turn(self) -> Turn {
