@@ -6,23 +6,29 @@
 
 pub module
 
+import ./code/matrix
 import ./flash { Address, Flash }
 import ./readlevels { Reader, Reading, Reason, Recovered, Recovery }
 
 const reads_per_round = 8
+
+// 95% of a page's cells, rounded up.
+const least_blank_ones = (matrix.cell_count * 95).ceil_div(100)
 
 pub data Page { address: Address, age_days: u32 }
 
 // A good page, with all that a single recovery returns.
 pub data Rescued { address: Address, recovered: Recovered }
 
-pub type State = waiting | back | lost(Reason)
+// A page looks blank if its first read didn't bring it back, and was nearly all ones. It's then set
+// aside until `try_blank_pages` is called.
+pub type State = waiting | back | lost(Reason) | looks_blank
 
 // `readings` has each read of the page that the flash completed, in order.
 pub data Progress { state: State, readings: List<Reading> }
 
 // How many pages are in each state.
-pub data Counts { waiting: Size, back: Size, lost: Size }
+pub data Counts { waiting: Size, back: Size, lost: Size, looks_blank: Size }
 
 pub data ListedTwice { address: Address }
 
@@ -37,6 +43,9 @@ pub unique type Rescue {
   // The next turn of each page that's waiting.
   queue: Heap<Turn> = Heap(),
 
+  // The pages that look blank.
+  set_aside: List<Address> = [],
+
   back_count: Size = 0,
   lost_count: Size = 0,
 
@@ -45,7 +54,7 @@ pub unique type Rescue {
 }
 
 // `position` is the page's place in the caller's list.
-type Entry { position: Size, recovery: Recovery }
+type Entry { position: Size, recovery: Recovery, is_set_aside: Bool = false }
 
 data Turn { round: Size, position: Size, address: Address }
 
@@ -72,7 +81,7 @@ pub fn Rescue.run(edit self, edit reader: Reader, allowance: Size) -> List<Rescu
   for _ in 0..allowance {
     Turn { address, .. } = @queue.pop(is_earlier) else break
     @total_reads += 1
-    if reader.advance(edit @entries[address].recovery) is some(recovered) {
+    if @entries[address].read(edit reader) is some(recovered) {
       rescued.push(Rescued { address, recovered })
     }
 
@@ -82,6 +91,15 @@ pub fn Rescue.run(edit self, edit reader: Reader, allowance: Size) -> List<Rescu
   rescued
 }
 
+// Lets the pages that now look blank carry on from their first read, or loses them if that spent
+// their budget. They're never set aside again.
+pub fn Rescue.try_blank_pages(edit self) {
+  for address in replace(edit @set_aside, []) {
+    @entries[address].is_set_aside = false
+    @place(address)
+  }
+}
+
 // Returns none if the page wasn't listed.
 pub fn Rescue.progress(self, address: Address) -> Progress? {
   entry = try @entries.get(address)
@@ -89,7 +107,12 @@ pub fn Rescue.progress(self, address: Address) -> Progress? {
 }
 
 pub fn Rescue.counts(self) -> Counts {
-  Counts { waiting: @queue.size, back: @back_count, lost: @lost_count }
+  Counts {
+    waiting: @queue.size,
+    back: @back_count,
+    lost: @lost_count,
+    looks_blank: @set_aside.size,
+  }
 }
 
 // Queues or counts a page, as its state calls for.
@@ -99,10 +122,20 @@ fn Rescue.place(edit self, address: Address) {
     :waiting => @queue.push(entry.turn(), is_earlier)
     :back => @back_count += 1
     :lost(_) => @lost_count += 1
+    :looks_blank => @set_aside.push(address)
   }
 }
 
+// Reads a waiting page once, and returns it if that brings it back.
+fn Entry.read(edit self, edit reader: Reader) -> Recovered? uses Flash {
+  is_first = @recovery.readings.is_empty()
+  if reader.advance(edit @recovery) is some(recovered) { return recovered }
+  @is_set_aside = is_first and @recovery.readings is [first] and first.ones >= least_blank_ones
+  none
+}
+
 fn Entry.state(self) -> State {
+  if @is_set_aside { return :looks_blank }
   match @recovery.stage {
     :unfinished => :waiting
     :succeeded => :back

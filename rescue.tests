@@ -1,4 +1,5 @@
-import ./card { Card, Physics, usual_threshold }
+import ./card { Card, Level, Physics, usual_threshold }
+import ./code/plain
 import ./flash { Cells, Threshold }
 import ./readlevels { Memory, data_bytes, encode }
 
@@ -124,7 +125,7 @@ test "a page is lost as soon as its reason is true" with Flash = card_of([:mispl
 
 test "a budget of 0 loses every page before any run" {
   rescue = Rescue(first_pages(3), budget: 0)
-  expect rescue.counts() == Counts { waiting: 0, back: 0, lost: 3 }
+  expect rescue.counts() == Counts { waiting: 0, back: 0, lost: 3, looks_blank: 0 }
   expect rescue.progress(2) == Progress { state: :lost(:budget_spent), readings: [] }
 }
 
@@ -134,6 +135,103 @@ test "a fault loses only its page, and uses one read" with Flash = card_of([:mis
   Flash.read.answer_next(:fault)
   expect rescue.run(edit reader, allowance: 1) == []
   expect rescue.state_of(0) == :lost(:flash_fault) and rescue.thresholds_read(0).size == 2
-  expect rescue.counts() == Counts { waiting: 1, back: 0, lost: 1 } and rescue.total_reads == 3
+  expect rescue.counts() == Counts { waiting: 1, back: 0, lost: 1, looks_blank: 0 }
+  expect rescue.total_reads == 3
   expect addresses_of(rescue.run(edit reader, allowance: 1)) == [1]
+}
+
+test "an erased page is set aside after one read, until it's asked for"
+    with Flash = card_of([:erased, :unwritten, :good]) {
+  (budget, state_once_asked) = each((12, State.waiting), (1, State.lost(:budget_spent)))
+  var reader = Reader(usual_threshold), rescue = Rescue(first_pages(3), budget)
+  expect addresses_of(rescue.run(edit reader, allowance: 100)) == [2]
+  expect Flash.read.calls.size == 3 and rescue.total_reads == 3
+  expect rescue.state_of(0) == :looks_blank
+  expect rescue.progress(1) == Progress { state: :lost(:flash_fault), readings: [] }
+  expect rescue.counts() == Counts { waiting: 0, back: 1, lost: 1, looks_blank: 1 }
+
+  rescue.try_blank_pages()
+  expect rescue.state_of(0) == state_once_asked and Flash.read.calls.size == 3
+
+  expect rescue.run(edit reader, allowance: 100) == []
+  later = Flash.read.calls[3..]
+  expect later.size == budget - 1
+  expect later.all(call => call.args.address == 0 and call.args.threshold != 128)
+  expect rescue.state_of(0) == :lost(:budget_spent)
+  expect rescue.counts() == Counts { waiting: 0, back: 1, lost: 2, looks_blank: 0 }
+}
+
+fn steady(voltage: F64) -> Level { Level { voltage, spread: 1.0, drift: 0.0, widening: 0.0 } }
+
+test "a written page that looks blank comes back once it's asked for" {
+  physics = Physics {
+    erased: steady(20.0),
+    charged: steady(25.0),
+    page_variation: 0.0,
+    read_noise: 0.0,
+  }
+
+  var chip = card_of([:good], physics: physics)
+  var reader = Reader(usual_threshold), rescue = Rescue(first_pages(1), budget: 12)
+  with Flash = edit chip {
+    expect rescue.run(edit reader, allowance: 100) == []
+    expect rescue.state_of(0) == :looks_blank and rescue.thresholds_read(0) == [128]
+
+    rescue.try_blank_pages()
+    [Rescued { recovered, .. }] =
+      rescue.run(edit reader, allowance: 100) else panic("one page should come back")
+    expect recovered.data == photo and recovered.readings.size == 7
+    expect thresholds_of(recovered.readings[..4]) == [128, 64, 32, 16]
+    expect recovered.readings[..3].all(taken => taken.ones == matrix.cell_count)
+  }
+}
+
+test "a page looks blank from 35,021 ones" {
+  (ones, state) = each((35_020, State.lost(:budget_spent)), (35_021, State.looks_blank))
+  var cells = [u8(0); 4608], chip = Card(seed: 1)
+  for cell in 0..ones { plain.flip(edit cells, cell) }
+  chip.write(0, cells)
+
+  var reader = Reader(usual_threshold), rescue = Rescue(first_pages(1), budget: 1)
+  with Flash = edit chip { _ = rescue.run(edit reader, allowance: 1) }
+  expect rescue.progress(0) == Progress { state, readings: [Reading(usual_threshold, cells)] }
+}
+
+test "a page that's nearly all ones isn't set aside if its first read brings it back" {
+  // This data undoes the scrambling, and some wrong parity cells make up the rest of the 95%.
+  data = copy encode(0, [u8(0xff); data_bytes])[..data_bytes]
+  var cells = encode(0, data), chip = Card(seed: 1)
+  for cell in data_bytes * 8..matrix.cell_count by 9 {
+    if not plain.is_one(cells, cell) { plain.flip(edit cells, cell) }
+  }
+
+  chip.write(0, cells)
+  var reader = Reader(usual_threshold), rescue = Rescue(first_pages(1), budget: 12)
+  rescued = with Flash = edit chip { rescue.run(edit reader, allowance: 1) }
+  [Rescued { recovered, .. }] = rescued else panic("one page should come back")
+  expect recovered.data == data and recovered.readings[0].ones >= 35_021
+  expect rescue.state_of(0) == :back
+}
+
+test "a page whose second read is a fault is lost, and not set aside again"
+    with Flash = card_of([:erased]) {
+  var reader = Reader(usual_threshold), rescue = Rescue(first_pages(1), budget: 12)
+  _ = rescue.run(edit reader, allowance: 100)
+  rescue.try_blank_pages()
+  Flash.read.answer_next(:fault)
+  _ = rescue.run(edit reader, allowance: 100)
+  expect rescue.state_of(0) == :lost(:flash_fault)
+}
+
+test "a page that's asked for rejoins the first round, and later ones are still set aside"
+    with Flash = card_of([:erased, :misplaced, :erased]) {
+  var reader = Reader(usual_threshold), rescue = Rescue(first_pages(3), budget: 9)
+  _ = rescue.run(edit reader, allowance: 4)
+  rescue.try_blank_pages()
+  _ = rescue.run(edit reader, allowance: 100)
+
+  turns = [(1, u64(0)), (3, 1), (7, 0), (5, 1), (1, 2), (1, 0), (1, 1)]
+  expect Flash.read.calls.map(call => call.args.address)
+    == turns.flat_map(((reads, address)) => List.filled(reads, address))
+  expect rescue.state_of(2) == :looks_blank
 }
