@@ -1,0 +1,17 @@
+#!/bin/sh
+# Rescues cards of 200 faded pages, which would take minutes in a test that isn't optimized.
+set -eu
+
+work=$(mktemp -d)
+trap 'rm -rf "$work"' EXIT
+
+stet build test/programs/faded_cards.stet -o "$work/faded_cards"
+"$work/faded_cards" > "$work/printed"
+diff - "$work/printed" <<END
+mostly erased, one at a time: 1852 reads
+mostly erased, rescued: 202 reads, 50 back, 150 blank
+very old, one at a time: 104 back in 1000 reads
+very old, rescued: 151 back in 1000 reads
+in the end: 0 waiting, 170 back: true, intact: true
+back after round one: true, as in one recovery: true
+END

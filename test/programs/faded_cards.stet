@@ -1,0 +1,93 @@
+// Rescues three simulated cards, and compares that with recovering their pages one at a time.
+
+import readlevels { Reader, data_bytes }
+import readlevels/card { Card, Physics, usual_threshold }
+import readlevels/flash { Flash }
+import readlevels/rescue { Page, Rescue }
+
+const photo = List.filled(data_bytes, u8(42))
+
+fn main() {
+  mostly_erased()
+  very_old()
+  without_noise()
+}
+
+fn mostly_erased() {
+  var faded = card_of(good: 50, erased: 150, days: 365)
+  (_, reads) = one_at_a_time(faded, days: 365, budget: 12, most_reads: 10_000)
+  Console.print("mostly erased, one at a time: {reads} reads")
+
+  var reader = Reader(usual_threshold), job = Rescue(all_pages(age_days: 365), budget: 12)
+  _ = with Flash = edit faded { job.run(edit reader, allowance: 10_000) }
+  counts = job.counts()
+  Console.print(
+    "mostly erased, rescued: {job.total_reads} reads, {counts.back} back, {counts.looks_blank} blank"
+  )
+}
+
+fn very_old() {
+  var faded = card_of(good: 200, erased: 0, days: 5110)
+  (back, _) = one_at_a_time(faded, days: 5110, budget: 40, most_reads: 1000)
+  Console.print("very old, one at a time: {back} back in 1000 reads")
+
+  var reader = Reader(usual_threshold), job = Rescue(all_pages(age_days: 5110), budget: 40)
+  early = with Flash = edit faded { job.run(edit reader, allowance: 1000) }
+  Console.print("very old, rescued: {early.size} back in {job.total_reads} reads")
+
+  all = early + with Flash = edit faded { job.run(edit reader, allowance: 10_000) }
+  is_intact = all.all(rescued => rescued.recovered.data == photo)
+  Console.print(
+    "in the end: {job.counts().waiting} waiting, 170 back: {all.size >= 170}, intact: {is_intact}"
+  )
+}
+
+// Without noise, a read doesn't depend on earlier ones. So a page that sat out some rounds, while
+// others used the decoder, has to end just as a single recovery from the same first threshold does.
+fn without_noise() {
+  var faded = card_of(good: 200, erased: 0, days: 5500, physics: Physics { read_noise: 0.0 })
+  var reader = Reader(usual_threshold), job = Rescue(all_pages(age_days: 5500), budget: 24)
+  with Flash = edit faded {
+    late = job.run(edit reader, allowance: 10_000).filter(one => one.recovered.readings.size > 8)
+    is_same = late.all(one => {
+      var other = Reader(one.recovered.readings[0].threshold)
+      other.recover(one.address, age_days: 5500, budget: 24) == one.recovered
+    })
+
+    Console.print("back after round one: {not late.is_empty()}, as in one recovery: {is_same}")
+  }
+}
+
+fn card_of(good: u64, erased: u64, days: u32, physics: Physics = Physics {}) -> Card {
+  var faded = Card(seed: 3, physics)
+  for address in 0..good { faded.write(address, readlevels.encode(address, photo)) }
+  for address in good..good + erased { faded.write(address, [0xff; 4608]) }
+  faded.leave_in_drawer(days)
+  faded
+}
+
+fn all_pages(age_days: u32) -> List<Page> {
+  List.filled_by(200, at => Page { address: u64(at), age_days })
+}
+
+// Returns how many pages came back, and in how many reads.
+fn one_at_a_time(take twin: Card, days: u32, budget: Size, most_reads: Size) -> (Int, Int) {
+  var reader = Reader(usual_threshold), back = 0, reads = 0
+  with Flash = edit twin {
+    for page in all_pages(days) {
+      recovered = reader.recover(
+        page.address,
+        days,
+        min(budget, most_reads - reads),
+      ) catch failure {
+        reads += failure.readings.size
+        continue
+      }
+
+      back += 1
+      reads += recovered.readings.size
+    }
+  }
+
+  (back, reads)
+}
