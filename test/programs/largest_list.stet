@@ -1,0 +1,49 @@
+// Rescues 262,144 pages in one run, and then in runs of one read, and compares their times.
+
+import readlevels { Reader, data_bytes }
+import readlevels/flash { Address, Cells, Flash, Threshold }
+import readlevels/rescue { Page, Rescue }
+
+const page_count = 262_144
+const photo = List.filled(data_bytes, u8(42))
+
+// Of every 32 pages, one is erased, one is hopeless, 22 have faults and 8 are good. It answers at
+// once, so the time is mostly the rescue's own.
+type QuickChip {}
+
+QuickChip is Flash {
+  fn read(self, address: Address, _threshold: Threshold, edit cells: Cells) -> Flash.read {
+    match address % 32 {
+      0 => cells.fill(0xff)
+      1 => cells.fill(0)
+      2..=23 => return :fault
+      else => cells = readlevels.encode(address, photo)
+    }
+
+    :done
+  }
+}
+
+fn main() {
+  large = time_rescue(allowance: 1 << 40)
+  small = time_rescue(allowance: 1)
+  Log.line("one run took {large}, and runs of one read took {small}")
+
+  // A scan of the list in each run would take hundreds of times as long.
+  Console.print("small runs take about as long: {small < large * 4}")
+}
+
+fn time_rescue(allowance: Size) -> Duration {
+  pages = List.filled_by(page_count, at => Page { address: u64(at), age_days: 0 })
+  start = Clock.monotonic()
+  var reader = Reader(128), job = Rescue(pages, budget: 12) catch _ { panic("none is repeated") }
+  var handed_over = 0
+  while job.counts().waiting > 0 {
+    rescued = with Flash = QuickChip {} { job.run(edit reader, allowance) }
+    handed_over += rescued.count(one => job.progress(one.address)?.state == :back)
+    job.try_blank_pages()
+  }
+
+  Console.print("{job.total_reads} reads, {handed_over} back, {job.counts().lost} lost")
+  Clock.monotonic() - start
+}
