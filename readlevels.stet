@@ -122,6 +122,19 @@ pub fn Reader.recover(edit self, address: Address, age_days: u32, budget: Size) 
 
   var recovery = Recovery(address, age_days, budget)
   loop {
+    decreases budget - recovery.reads()
+    invariant recovery.address == address and recovery.age_days == age_days
+    invariant recovery.budget == budget and recovery.stage is not :succeeded
+    invariant identical(@memory, old @memory)
+
+    // The readings have just the thresholds that were read.
+    invariant recovery.stage is :failed(:flash_fault) or every tried: Threshold {
+      (Flash.read(threshold: tried) called) == steering.is_read(recovery.readings, tried)
+    }
+
+    invariant are_the_reads(recovery.readings)
+    invariant (recovery.stage is :failed(:flash_fault)) == (Flash.read returned :fault)
+
     if recovery.stage is :failed(reason) {
       fail Unrecovered { reason, readings: recovery.readings }
     }
@@ -148,57 +161,71 @@ internal type Recovery {
   pub readonly budget: Size,
   pub readonly stage: Stage,
   pub readonly readings: List<Reading> = [],
+}
+  claim @reads() <= @budget
+  claim match @stage {
+    :unfinished(search) => @readings.size < @budget and search.follows(@readings)
+    :failed(:budget_spent) => @readings.size == @budget
+    :failed(:every_threshold_tried) => every tried: Threshold { steering.is_read(@readings, tried) }
+    :failed(:flash_fault) | :succeeded => true
+  }
 
-  // The cells behind each reading, until the recovery ends.
-  snapshots: List<Cells> = [],
+// Only a recovery that's unfinished holds any cells.
+internal type Stage = unfinished(Search) | succeeded | failed(Reason)
 
-  // This is none before the first read, which goes by what's remembered when it's made.
-  next_threshold: Threshold? = none,
+// `snapshots` has the cells behind each reading. There's no `next_threshold` for the first read,
+// which goes by what's remembered when it's made.
+internal type Search { snapshots: List<Cells> = [], next_threshold: Threshold? = none }
+
+spec fn Search.follows(self, readings: [Reading]) -> Bool {
+  @snapshots.size == readings.size and match @next_threshold {
+    some(next) => not readings.is_empty() and not steering.is_read(readings, next)
+    none => readings.is_empty()
+  }
 }
 
-internal type Stage = unfinished | succeeded | failed(Reason)
-
 internal fn Recovery.new(address: Address, age_days: u32, budget: Size) -> Recovery {
-  stage: Stage = if budget == 0 { :failed(:budget_spent) } else { :unfinished }
+  stage: Stage = if budget == 0 { :failed(:budget_spent) } else { :unfinished(Search {}) }
   Recovery { address, age_days, budget, stage }
 }
 
-// Makes a recovery's next read, and returns the page if that brings it back.
-internal fn Reader.advance(edit self, edit recovery: Recovery) -> Recovered? uses Flash {
-  require recovery.stage is :unfinished
+// A fault is a read too, though it leaves no reading.
+internal spec fn Recovery.reads(self) -> Int {
+  @readings.size + Int(@stage is :failed(:flash_fault))
+}
 
-  threshold = recovery.next_threshold else @memory.suggest(recovery.age_days)
-  latest = recovery.snapshots.size
-  recovery.snapshots.push([0; matrix.page_bytes])
-  if Flash.read(recovery.address, threshold, edit recovery.snapshots[latest]) is :fault {
-    recovery.end(:failed(:flash_fault))
+// Makes an unfinished recovery's next read, and returns the page if that brings it back.
+internal fn Reader.advance(edit self, edit recovery: Recovery) -> Recovered? uses Flash {
+  require recovery.stage is :unfinished(_)
+
+  :unfinished(search) = edit recovery.stage else never
+  threshold = search.next_threshold else @memory.suggest(recovery.age_days)
+  latest = search.snapshots.size
+  search.snapshots.push([0; matrix.page_bytes])
+  if Flash.read(recovery.address, threshold, edit search.snapshots[latest]) is :fault {
+    recovery.stage = :failed(:flash_fault)
     return none
   }
 
-  recovery.readings.push(Reading(threshold, recovery.snapshots[latest]))
+  recovery.readings.push(Reading(threshold, search.snapshots[latest]))
   estimate = valley.estimate(recovery.readings)
   if estimate is some(found)
-      and @repair(found, recovery.readings, recovery.snapshots) is some(cells)
+      and @repair(found, recovery.readings, search.snapshots) is some(cells)
       and page.verified_data(recovery.address, cells) is some(data) {
     best = steering.best_threshold(recovery.readings, found)
     @memory.remember(recovery.age_days, best)
-    recovery.end(:succeeded)
+    recovery.stage = :succeeded
     return Recovered { data, threshold: best, readings: recovery.readings }
   }
 
-  recovery.next_threshold = steering.next_threshold(recovery.readings, estimate)
-  if recovery.next_threshold is none {
-    recovery.end(:failed(:every_threshold_tried))
+  search.next_threshold = steering.next_threshold(recovery.readings, estimate)
+  if search.next_threshold is none {
+    recovery.stage = :failed(:every_threshold_tried)
   } else if recovery.readings.size == recovery.budget {
-    recovery.end(:failed(:budget_spent))
+    recovery.stage = :failed(:budget_spent)
   }
 
   none
-}
-
-fn Recovery.end(edit self, stage: Stage) {
-  @stage = stage
-  @snapshots = []
 }
 
 // With fewer reads, a failed repair usually just needs another, and revising would waste time.

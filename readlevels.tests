@@ -95,7 +95,7 @@ test "a recovery that's carried on a read at a time ends as an uninterrupted one
     expect reader.advance(edit recovery) == whole
   }
 
-  expect recovery.stage == :succeeded and recovery.snapshots.is_empty()
+  expect recovery.stage is :succeeded
 }
 
 test "the next page starts at the valley's bottom, though the last read was up a slope" {

@@ -137,7 +137,7 @@ fn Entry.read(edit self, edit reader: Reader) -> Recovered? uses Flash {
 fn Entry.state(self) -> State {
   if @is_set_aside { return :looks_blank }
   match @recovery.stage {
-    :unfinished => :waiting
+    :unfinished(_) => :waiting
     :succeeded => :back
     :failed(reason) => :lost(reason)
   }
