@@ -38,40 +38,49 @@ ListedTwice is Shown {
 
 // It's unique, since a copy would repeat this one's reads and hand its pages over again.
 pub unique type Rescue {
-  entries: Map<Address, Entry> = Map(),
-
-  // The next turn of each page that's waiting.
-  queue: Heap<Turn> = Heap(),
-
-  // The pages that look blank.
-  set_aside: List<Address> = [],
-
-  back_count: Size = 0,
-  lost_count: Size = 0,
+  entries: Map<Address, Entry>,
+  roster: Roster,
 
   // The reads of all runs so far, including faults.
   pub readonly total_reads: Size = 0,
 }
+  claim every address, entry in @entries { entry.recovery.address == address }
+  claim @roster.has_turns_of(@entries)
+  claim @roster.has_blanks_of(@entries)
+  claim @roster.has_counts_of(@entries)
 
 // `position` is the page's place in the caller's list.
 type Entry { position: Size, recovery: Recovery, is_set_aside: Bool = false }
 
+// The pages by state, so that no call has to go through them all.
+type Roster {
+  // The next turn of each page that's waiting.
+  queue: Heap<Turn> = Heap(),
+
+  set_aside: List<Address> = [],
+  back_count: Size = 0,
+  lost_count: Size = 0,
+}
+  claim is_heap(@queue.items(), is_earlier)
+
 data Turn { round: Size, position: Size, address: Address }
 
 // Starts a rescue in which each page may be read `budget` times, over all runs. It reads nothing.
-pub fn Rescue.new(pages: [Page], budget: Size) -> Rescue fails ListedTwice {
-  var rescue = Rescue {}
+pub fn Rescue.new(pages: [Page], budget: Size) -> Rescue fails ListedTwice uses nothing {
+  var entries = Map<Address, Entry>(), roster = Roster {}
   for position, page in pages {
-    if rescue.entries.has(page.address) { fail ListedTwice { address: page.address } }
-    rescue.entries[page.address] = Entry {
-      position,
-      recovery: Recovery(page.address, page.age_days, budget),
-    }
+    invariant every address, entry in entries { entry.recovery.address == address }
+    invariant roster.has_turns_of(entries)
+    invariant roster.has_blanks_of(entries)
+    invariant roster.has_counts_of(entries)
 
-    rescue.place(page.address)
+    if entries.has(page.address) { fail ListedTwice { address: page.address } }
+    entry = Entry { position, recovery: Recovery(page.address, page.age_days, budget) }
+    roster.add(entry)
+    entries[page.address] = entry
   }
 
-  rescue
+  Rescue { entries, roster }
 }
 
 // Reads until the allowance is spent or no page is waiting, and hands over the pages that came
@@ -79,24 +88,37 @@ pub fn Rescue.new(pages: [Page], budget: Size) -> Rescue fails ListedTwice {
 pub fn Rescue.run(edit self, edit reader: Reader, allowance: Size) -> List<Rescued> uses Flash {
   var rescued = List<Rescued>()
   for _ in 0..allowance {
-    Turn { address, .. } = @queue.pop(is_earlier) else break
-    @total_reads += 1
-    if @entries[address].read(edit reader) is some(recovered) {
-      rescued.push(Rescued { address, recovered })
-    }
-
-    @place(address)
+    if @roster.queue.is_empty() { break }
+    if @read_next(edit reader) is some(page) { rescued.push(page) }
   }
 
   rescued
 }
 
+// Reads the page whose turn it is, and returns it if that brings it back.
+fn Rescue.read_next(edit self, edit reader: Reader) -> Rescued? uses Flash {
+  require not @roster.queue.is_empty()
+
+  address = @roster.take_turn().address
+  edit entry = @entries[address]
+  recovered = entry.read(edit reader)
+  @roster.add(entry)
+  @total_reads += 1
+  Rescued { address, recovered: try recovered }
+}
+
 // Lets the pages that now look blank carry on from their first read, or loses them if that spent
 // their budget. They're never set aside again.
-pub fn Rescue.try_blank_pages(edit self) {
-  for address in replace(edit @set_aside, []) {
-    @entries[address].is_set_aside = false
-    @place(address)
+pub fn Rescue.try_blank_pages(edit self) uses nothing {
+  while @roster.set_aside.pop() is some(address) {
+    invariant every listed, entry in @entries { entry.recovery.address == listed }
+    invariant @roster.has_turns_of(@entries)
+    invariant @roster.has_blanks_of(@entries)
+    invariant @roster.has_counts_of(@entries)
+
+    edit entry = @entries[address]
+    entry.is_set_aside = false
+    @roster.add(entry)
   }
 }
 
@@ -108,26 +130,72 @@ pub fn Rescue.progress(self, address: Address) -> Progress? {
 
 pub fn Rescue.counts(self) -> Counts {
   Counts {
-    waiting: @queue.size,
-    back: @back_count,
-    lost: @lost_count,
-    looks_blank: @set_aside.size,
+    waiting: @roster.queue.size,
+    back: @roster.back_count,
+    lost: @roster.lost_count,
+    looks_blank: @roster.set_aside.size,
   }
 }
 
-// Queues or counts a page, as its state calls for.
-fn Rescue.place(edit self, address: Address) {
-  entry = @entries[address]
+fn Roster.add(edit self, entry: Entry) {
+  claim every turn: Turn {
+    @times_queued(turn) == (old self).times_queued(turn) + Int(entry.waits_for(turn))
+  }
+
   match entry.state() {
     :waiting => @queue.push(entry.turn(), is_earlier)
     :back => @back_count += 1
     :lost(_) => @lost_count += 1
-    :looks_blank => @set_aside.push(address)
+    :looks_blank => @set_aside.push(entry.recovery.address)
   }
+}
+
+fn Roster.take_turn(edit self) -> Turn {
+  require not @queue.is_empty()
+
+  claim every turn: Turn {
+    @times_queued(turn) == (old self).times_queued(turn) - Int(turn == result)
+  }
+
+  claim (old self).times_queued(result) > 0
+  claim every turn: Turn {
+    (old self).times_queued(turn) == 0 or not is_earlier(turn, result)
+  }
+
+  @queue.pop(is_earlier) else never
+}
+
+// Whether the queue has each waiting page's turn once, and nothing else.
+spec fn Roster.has_turns_of(self, entries: Map<Address, Entry>) -> Bool {
+  every turn: Turn {
+    @times_queued(turn) == Int(entries.get(turn.address) is some(entry) and entry.waits_for(turn))
+  }
+}
+
+spec fn Roster.times_queued(self, turn: Turn) -> Int {
+  @queue.items().count(other => other == turn)
+}
+
+spec fn Entry.waits_for(self, turn: Turn) -> Bool { @state() is :waiting and @turn() == turn }
+
+spec fn Roster.has_blanks_of(self, entries: Map<Address, Entry>) -> Bool {
+  every address: Address {
+    @set_aside.count(other => other == address)
+      == Int(entries.get(address) is some(entry) and entry.is_set_aside)
+  }
+}
+
+spec fn Roster.has_counts_of(self, entries: Map<Address, Entry>) -> Bool {
+  @queue.size == entries.values().count(entry => entry.state() is :waiting)
+    and @set_aside.size == entries.values().count(entry => entry.state() is :looks_blank)
+    and @back_count == entries.values().count(entry => entry.state() is :back)
+    and @lost_count == entries.values().count(entry => entry.state() is :lost(_))
 }
 
 // Reads a waiting page once, and returns it if that brings it back.
 fn Entry.read(edit self, edit reader: Reader) -> Recovered? uses Flash {
+  claim @position == old @position and @recovery.address == old @recovery.address
+
   is_first = @recovery.readings.is_empty()
   if reader.advance(edit @recovery) is some(recovered) { return recovered }
   @is_set_aside = is_first and @recovery.readings is [first] and first.ones >= least_blank_ones
