@@ -7,8 +7,9 @@
 pub module
 
 import ./code/matrix
-import ./flash { Address, Flash }
+import ./flash { Address, Flash, Threshold }
 import ./readlevels { Reader, Reading, Reason, Recovered, Recovery }
+import ./search/steering
 
 const reads_per_round = 8
 
@@ -67,12 +68,27 @@ data Turn { round: Size, position: Size, address: Address }
 
 // Starts a rescue in which each page may be read `budget` times, over all runs. It reads nothing.
 pub fn Rescue.new(pages: [Page], budget: Size) -> Rescue fails ListedTwice uses nothing {
+  claim fails == pages.any(page => times_listed(pages, page.address) > 1)
+  claim if fails refusal { times_listed(pages, refusal.address) > 1 }
+  claim if succeeds {
+    every address: Address {
+      result.reads_left(address) == if times_listed(pages, address) > 0 { budget } else { 0 }
+    }
+  }
+
   var entries = Map<Address, Entry>(), roster = Roster {}
   for position, page in pages {
     invariant every address, entry in entries { entry.recovery.address == address }
     invariant roster.has_turns_of(entries)
     invariant roster.has_blanks_of(entries)
     invariant roster.has_counts_of(entries)
+    invariant every address: Address {
+      times_listed(pages[..position], address) == Int(entries.has(address))
+    }
+
+    invariant every _, entry in entries {
+      entry.recovery.budget == budget and entry.recovery.reads() == 0
+    }
 
     if entries.has(page.address) { fail ListedTwice { address: page.address } }
     entry = Entry { position, recovery: Recovery(page.address, page.age_days, budget) }
@@ -83,11 +99,30 @@ pub fn Rescue.new(pages: [Page], budget: Size) -> Rescue fails ListedTwice uses 
   Rescue { entries, roster }
 }
 
+pub spec fn times_listed(pages: [Page], address: Address) -> Int {
+  pages.count(page => page.address == address)
+}
+
 // Reads until the allowance is spent or no page is waiting, and hands over the pages that came
 // back, in that order. The rescue doesn't keep their data.
 pub fn Rescue.run(edit self, edit reader: Reader, allowance: Size) -> List<Rescued> uses Flash {
+  // It spends its allowance, unless no page is left waiting, and never more.
+  claim Flash.read.calls.size <= allowance
+  claim Flash.read.calls.size == allowance or @counts().waiting == 0
+  claim @total_reads == old @total_reads + Flash.read.calls.size
+
+  // It makes no read that this run or an earlier one has made, and charges each to its page.
+  claim before Flash.read(address, threshold, _) {
+    (old self).may_read(address, threshold) and not Flash.read(address, threshold) called
+  }
+
+  claim @accounts_for_reads(old self)
+
   var rescued = List<Rescued>()
-  for _ in 0..allowance {
+  for spent in 0..allowance {
+    invariant Flash.read.calls.size == spent and @total_reads == old @total_reads + spent
+    invariant @accounts_for_reads(old self)
+
     if @roster.queue.is_empty() { break }
     if @read_next(edit reader) is some(page) { rescued.push(page) }
   }
@@ -95,9 +130,40 @@ pub fn Rescue.run(edit self, edit reader: Reader, allowance: Size) -> List<Rescu
   rescued
 }
 
+// What's left of a page's budget. One that wasn't listed has none.
+pub spec fn Rescue.reads_left(self, address: Address) -> Int {
+  claim result >= 0
+
+  entry = @entries.get(address) else return 0
+  entry.recovery.budget - entry.recovery.reads()
+}
+
+// Whether a page's recovery is unfinished, and has no reading at this threshold.
+pub spec fn Rescue.may_read(self, address: Address, threshold: Threshold) -> Bool {
+  @entries.get(address) is some(entry)
+    and entry.recovery.stage is :unfinished(_)
+    and not steering.is_read(entry.recovery.readings, threshold)
+}
+
+// Whether each read since `earlier` came out of its page's budget, and can't be made again.
+pub spec fn Rescue.accounts_for_reads(self, earlier: Rescue) -> Bool {
+  every address: Address {
+    @reads_left(address) == earlier.reads_left(address) - Flash.read(address).calls.size
+      and every threshold: Threshold {
+        if @may_read(address, threshold) {
+          earlier.may_read(address, threshold) and not Flash.read(address, threshold) called
+        }
+      }
+  }
+}
+
 // Reads the page whose turn it is, and returns it if that brings it back.
 fn Rescue.read_next(edit self, edit reader: Reader) -> Rescued? uses Flash {
   require not @roster.queue.is_empty()
+
+  claim Flash.read.calls.size == 1 and @total_reads == old @total_reads + 1
+  claim before Flash.read(address, threshold, _) { (old self).may_read(address, threshold) }
+  claim @accounts_for_reads(old self)
 
   address = @roster.take_turn().address
   edit entry = @entries[address]
@@ -110,15 +176,26 @@ fn Rescue.read_next(edit self, edit reader: Reader) -> Rescued? uses Flash {
 // Lets the pages that now look blank carry on from their first read, or loses them if that spent
 // their budget. They're never set aside again.
 pub fn Rescue.try_blank_pages(edit self) uses nothing {
+  claim @counts().looks_blank == 0 and @total_reads == old @total_reads
+  claim @has_recoveries_of(old self)
+
   while @roster.set_aside.pop() is some(address) {
     invariant every listed, entry in @entries { entry.recovery.address == listed }
     invariant @roster.has_turns_of(@entries)
     invariant @roster.has_blanks_of(@entries)
     invariant @roster.has_counts_of(@entries)
+    invariant @has_recoveries_of(old self)
 
     edit entry = @entries[address]
     entry.is_set_aside = false
     @roster.add(entry)
+  }
+}
+
+// Whether each page's recovery is just where it was.
+pub spec fn Rescue.has_recoveries_of(self, earlier: Rescue) -> Bool {
+  every address: Address {
+    identical(@entries.get(address)?.recovery, earlier.entries.get(address)?.recovery)
   }
 }
 
