@@ -7,8 +7,10 @@
 pub module
 
 import ./code/matrix
+import ./code/page { verified_data }
 import ./flash { Address, Flash, Threshold }
-import ./readlevels { Reader, Reading, Reason, Recovered, Recovery }
+import ./readlevels { Memory, Reader, Reading, Reason, Recovered, Recovery }
+import ./search/memory { are_similar }
 import ./search/steering
 
 const reads_per_round = 8
@@ -52,6 +54,8 @@ pub unique type Rescue {
 
 // `position` is the page's place in the caller's list.
 type Entry { position: Size, recovery: Recovery, is_set_aside: Bool = false }
+  claim if @is_set_aside { @recovery.readings is [first] and first.ones >= 35_021 }
+  claim if @is_set_aside { @recovery.stage is not (:succeeded | :failed(:flash_fault)) }
 
 // The pages by state, so that no call has to go through them all.
 type Roster {
@@ -76,6 +80,15 @@ pub fn Rescue.new(pages: [Page], budget: Size) -> Rescue fails ListedTwice uses 
     }
   }
 
+  claim if succeeds {
+    every position, page in pages {
+      result.entries.get(page.address) is some(entry)
+        and entry.position == position
+        and entry.recovery.age_days == page.age_days
+        and entry.state() == if budget == 0 { :lost(:budget_spent) } else { :waiting }
+    }
+  }
+
   var entries = Map<Address, Entry>(), roster = Roster {}
   for position, page in pages {
     invariant every address, entry in entries { entry.recovery.address == address }
@@ -88,6 +101,13 @@ pub fn Rescue.new(pages: [Page], budget: Size) -> Rescue fails ListedTwice uses 
 
     invariant every _, entry in entries {
       entry.recovery.budget == budget and entry.recovery.reads() == 0
+    }
+
+    invariant every at in 0..position {
+      entries.get(pages[at].address) is some(entry)
+        and entry.position == at
+        and entry.recovery.age_days == pages[at].age_days
+        and entry.state() == if budget == 0 { :lost(:budget_spent) } else { :waiting }
     }
 
     if entries.has(page.address) { fail ListedTwice { address: page.address } }
@@ -117,11 +137,22 @@ pub fn Rescue.run(edit self, edit reader: Reader, allowance: Size) -> List<Rescu
   }
 
   claim @accounts_for_reads(old self)
+  claim never uses Flash except [Rescue.read_next]
+
+  // It hands over each page that came back, once, and only those pages alter the memory.
+  claim @hands_over(result, old self)
+  claim every page in result { is_verified(page) }
+  claim @learns_only_from(result, old reader.memory, reader.memory)
+  claim if result.is_empty() { identical(reader.memory, old reader.memory) }
 
   var rescued = List<Rescued>()
   for spent in 0..allowance {
     invariant Flash.read.calls.size == spent and @total_reads == old @total_reads + spent
     invariant @accounts_for_reads(old self)
+    invariant @hands_over(rescued, old self)
+    invariant every page in rescued { is_verified(page) }
+    invariant @learns_only_from(rescued, old reader.memory, reader.memory)
+    invariant if rescued.is_empty() { identical(reader.memory, old reader.memory) }
 
     if @roster.queue.is_empty() { break }
     if @read_next(edit reader) is some(page) { rescued.push(page) }
@@ -157,6 +188,37 @@ pub spec fn Rescue.accounts_for_reads(self, earlier: Rescue) -> Bool {
   }
 }
 
+spec fn Rescue.is_back(self, address: Address) -> Bool {
+  @entries.get(address) is some(entry) and entry.state() is :back
+}
+
+// Whether these are the pages that came back since `earlier`, each once, and the others stayed
+// back.
+spec fn Rescue.hands_over(self, rescued: [Rescued], earlier: Rescue) -> Bool {
+  every address: Address {
+    rescued.count(page => page.address == address)
+      == Int(@is_back(address)) - Int(earlier.is_back(address))
+  }
+}
+
+// Whether a page's data came from cells whose parity and checksum both passed, for its address.
+spec fn is_verified(page: Rescued) -> Bool {
+  any verified_data(address, _) returned verified {
+    address == page.address and verified == page.recovered.data
+  }
+}
+
+// Whether each remembered threshold is as it was, or is that of a rescued page of a similar age.
+spec fn Rescue.learns_only_from(self, rescued: [Rescued], before: Memory, after: Memory) -> Bool {
+  every age: u32 {
+    after.get(age) == before.get(age) or any page in rescued {
+      after.get(age) == page.recovered.threshold
+        and @entries.get(page.address) is some(entry)
+        and are_similar(age, entry.recovery.age_days)
+    }
+  }
+}
+
 // Reads the page whose turn it is, and returns it if that brings it back.
 fn Rescue.read_next(edit self, edit reader: Reader) -> Rescued? uses Flash {
   require not @roster.queue.is_empty()
@@ -165,7 +227,55 @@ fn Rescue.read_next(edit self, edit reader: Reader) -> Rescued? uses Flash {
   claim before Flash.read(address, threshold, _) { (old self).may_read(address, threshold) }
   claim @accounts_for_reads(old self)
 
-  address = @roster.take_turn().address
+  // No waiting page is in a lower round, or earlier in the list and in the same round.
+  claim before Flash.read(address, _, _) {
+    (old @entries).get(address) is some(chosen)
+      and chosen.state() is :waiting
+      and every _, other in old @entries {
+        other.state() is not :waiting
+          or (chosen.recovery.reads() / 8, chosen.position)
+            <= (other.recovery.reads() / 8, other.position)
+      }
+  }
+
+  // A page's first read goes by what's remembered at that moment.
+  claim before Flash.read(address, threshold, _) {
+    recovery = (old @entries)[address].recovery
+    recovery.reads() > 0 or threshold == (old reader.memory).suggest(recovery.age_days)
+  }
+
+  claim every address: Address {
+    Int(@is_back(address)) - Int((old self).is_back(address))
+      == Int(result is some(page) and page.address == address)
+  }
+
+  claim every address: Address {
+    @entries.get(address)?.position == (old @entries).get(address)?.position
+      and @entries.get(address)?.recovery.age_days == (old @entries).get(address)?.recovery.age_days
+  }
+
+  claim if result is some(page) { is_verified(page) }
+  claim if result is some(page) {
+    every age: u32 {
+      reader.memory.get(age)
+        == if are_similar(age, @entries[page.address].recovery.age_days) {
+          some(page.recovered.threshold)
+        } else {
+          (old reader.memory).get(age)
+        }
+    }
+  } else {
+    identical(reader.memory, old reader.memory)
+  }
+
+  turn = @roster.take_turn()
+  address = turn.address
+  prove every _, other in old @entries {
+    other.state() is not :waiting or not is_earlier(other.turn(), turn)
+  } by {
+    prove other.state() is not :waiting or (old @roster).times_queued(other.turn()) == 1
+  }
+
   edit entry = @entries[address]
   recovered = entry.read(edit reader)
   @roster.add(entry)
@@ -206,6 +316,11 @@ pub fn Rescue.progress(self, address: Address) -> Progress? {
 }
 
 pub fn Rescue.counts(self) -> Counts {
+  claim result.waiting == @entries.values().count(entry => entry.state() is :waiting)
+  claim result.back == @entries.values().count(entry => entry.state() is :back)
+  claim result.lost == @entries.values().count(entry => entry.state() is :lost(_))
+  claim result.looks_blank == @entries.values().count(entry => entry.state() is :looks_blank)
+
   Counts {
     waiting: @roster.queue.size,
     back: @roster.back_count,
@@ -271,6 +386,8 @@ spec fn Roster.has_counts_of(self, entries: Map<Address, Entry>) -> Bool {
 
 // Reads a waiting page once, and returns it if that brings it back.
 fn Entry.read(edit self, edit reader: Reader) -> Recovered? uses Flash {
+  require @state() is :waiting
+
   claim @position == old @position and @recovery.address == old @recovery.address
 
   is_first = @recovery.readings.is_empty()

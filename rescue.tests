@@ -1,7 +1,7 @@
 import ./card { Card, Level, Physics, usual_threshold }
 import ./code/plain
 import ./flash { Cells, Threshold }
-import ./readlevels { Memory, data_bytes, encode }
+import ./readlevels { data_bytes, encode }
 
 const photo = List.filled(data_bytes, u8(42))
 
