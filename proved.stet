@@ -24,6 +24,8 @@ pub fn rescue_by_any_calls(edit reader: Reader, pages: [Page], budget: Size, cal
   claim before Flash.read(address, _, _) { times_listed(pages, address) > 0 }
   claim before Flash.read(address, threshold, _) { not Flash.read(address, threshold) called }
   claim every address: Address { Flash.read(address).calls.size <= budget }
+  claim never panics
+  claim terminates
 
   var job = Rescue(pages, budget) catch _ { return }
   spec start = job

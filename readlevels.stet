@@ -162,7 +162,8 @@ internal type Recovery {
   pub readonly stage: Stage,
   pub readonly readings: List<Reading> = [],
 }
-  claim @reads() <= @budget
+  claim @reads() <= @budget and @reads() <= 256
+  claim @readings.all_distinct(taken => Int(taken.threshold))
   claim match @stage {
     :unfinished(search) => @readings.size < @budget and search.follows(@readings)
     :failed(:budget_spent) => @readings.size == @budget
@@ -200,6 +201,8 @@ internal fn Reader.advance(edit self, edit recovery: Recovery) -> Recovered? use
 
   :unfinished(search) = edit recovery.stage else never
   threshold = search.next_threshold else @memory.suggest(recovery.age_days)
+  spec thresholds = recovery.readings.map(taken => taken.threshold) + [threshold]
+  proof pigeonhole_in_range(thresholds, tried => Int(tried), 0, 256)
   latest = search.snapshots.size
   search.snapshots.push([0; matrix.page_bytes])
   if Flash.read(recovery.address, threshold, edit search.snapshots[latest]) is :fault {

@@ -51,6 +51,7 @@ pub unique type Rescue {
   claim @roster.has_turns_of(@entries)
   claim @roster.has_blanks_of(@entries)
   claim @roster.has_counts_of(@entries)
+  claim @total_reads == reads_of(@entries)
 
 // `position` is the page's place in the caller's list.
 type Entry { position: Size, recovery: Recovery, is_set_aside: Bool = false }
@@ -94,7 +95,7 @@ pub fn Rescue.new(pages: [Page], budget: Size) -> Rescue fails ListedTwice uses 
     invariant every address, entry in entries { entry.recovery.address == address }
     invariant roster.has_turns_of(entries)
     invariant roster.has_blanks_of(entries)
-    invariant roster.has_counts_of(entries)
+    invariant roster.has_counts_of(entries) and reads_of(entries) == 0
     invariant every address: Address {
       times_listed(pages[..position], address) == Int(entries.has(address))
     }
@@ -188,6 +189,10 @@ pub spec fn Rescue.accounts_for_reads(self, earlier: Rescue) -> Bool {
   }
 }
 
+spec fn reads_of(entries: Map<Address, Entry>) -> Int {
+  entries.values().sum(entry => entry.recovery.reads())
+}
+
 spec fn Rescue.is_back(self, address: Address) -> Bool {
   @entries.get(address) is some(entry) and entry.state() is :back
 }
@@ -279,6 +284,9 @@ fn Rescue.read_next(edit self, edit reader: Reader) -> Rescued? uses Flash {
   edit entry = @entries[address]
   recovered = entry.read(edit reader)
   @roster.add(entry)
+
+  // No page has more than 256 reads, so the total can't overflow.
+  proof sum_bounds(@entries.values(), listed => listed.recovery.reads(), 0, 256)
   @total_reads += 1
   Rescued { address, recovered: try recovered }
 }
@@ -293,7 +301,7 @@ pub fn Rescue.try_blank_pages(edit self) uses nothing {
     invariant every listed, entry in @entries { entry.recovery.address == listed }
     invariant @roster.has_turns_of(@entries)
     invariant @roster.has_blanks_of(@entries)
-    invariant @roster.has_counts_of(@entries)
+    invariant @roster.has_counts_of(@entries) and @total_reads == reads_of(@entries)
     invariant @has_recoveries_of(old self)
 
     edit entry = @entries[address]
@@ -329,7 +337,7 @@ pub fn Rescue.counts(self) -> Counts {
   }
 }
 
-fn Roster.add(edit self, entry: Entry) {
+inline fn Roster.add(edit self, entry: Entry) {
   claim every turn: Turn {
     @times_queued(turn) == (old self).times_queued(turn) + Int(entry.waits_for(turn))
   }
@@ -389,6 +397,7 @@ fn Entry.read(edit self, edit reader: Reader) -> Recovered? uses Flash {
   require @state() is :waiting
 
   claim @position == old @position and @recovery.address == old @recovery.address
+  claim @recovery.reads() == (old @recovery).reads() + 1
 
   is_first = @recovery.readings.is_empty()
   if reader.advance(edit @recovery) is some(recovered) { return recovered }
