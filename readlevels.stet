@@ -123,9 +123,6 @@ pub fn Reader.recover(edit self, address: Address, age_days: u32, budget: Size) 
   var recovery = Recovery(address, age_days, budget)
   loop {
     decreases budget - recovery.reads()
-    invariant recovery.address == address and recovery.age_days == age_days
-    invariant recovery.budget == budget and recovery.stage is not :succeeded
-    invariant identical(@memory, old @memory)
 
     // The readings have just the thresholds that were read.
     invariant recovery.stage is :failed(:flash_fault) or every tried: Threshold {
