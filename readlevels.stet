@@ -198,8 +198,11 @@ internal fn Reader.advance(edit self, edit recovery: Recovery) -> Recovered? use
 
   :unfinished(search) = edit recovery.stage else never
   threshold = search.next_threshold else @memory.suggest(recovery.age_days)
+
+  // There are only 256 thresholds to read.
   spec thresholds = recovery.readings.map(taken => taken.threshold) + [threshold]
   proof pigeonhole_in_range(thresholds, tried => Int(tried), 0, 256)
+
   latest = search.snapshots.size
   search.snapshots.push([0; matrix.page_bytes])
   if Flash.read(recovery.address, threshold, edit search.snapshots[latest]) is :fault {

@@ -6,6 +6,8 @@
 
 pub module
 
+part proofs/rescue
+
 import ./code/matrix
 import ./code/page { verified_data }
 import ./flash { Address, Flash, Threshold }
@@ -189,10 +191,6 @@ pub spec fn Rescue.accounts_for_reads(self, earlier: Rescue) -> Bool {
   }
 }
 
-spec fn reads_of(entries: Map<Address, Entry>) -> Int {
-  entries.values().sum(entry => entry.recovery.reads())
-}
-
 spec fn Rescue.is_back(self, address: Address) -> Bool {
   @entries.get(address) is some(entry) and entry.state() is :back
 }
@@ -305,6 +303,9 @@ pub fn Rescue.try_blank_pages(edit self) uses nothing {
     invariant @has_recoveries_of(old self)
 
     edit entry = @entries[address]
+
+    // The page had no turn in the queue, so it gets just the one.
+    prove entry.is_set_aside and @roster.times_queued(entry.turn()) == 0
     entry.is_set_aside = false
     @roster.add(entry)
   }
@@ -365,39 +366,13 @@ fn Roster.take_turn(edit self) -> Turn {
   @queue.pop(is_earlier) else never
 }
 
-// Whether the queue has each waiting page's turn once, and nothing else.
-spec fn Roster.has_turns_of(self, entries: Map<Address, Entry>) -> Bool {
-  every turn: Turn {
-    @times_queued(turn) == Int(entries.get(turn.address) is some(entry) and entry.waits_for(turn))
-  }
-}
-
-spec fn Roster.times_queued(self, turn: Turn) -> Int {
-  @queue.items().count(other => other == turn)
-}
-
-spec fn Entry.waits_for(self, turn: Turn) -> Bool { @state() is :waiting and @turn() == turn }
-
-spec fn Roster.has_blanks_of(self, entries: Map<Address, Entry>) -> Bool {
-  every address: Address {
-    @set_aside.count(other => other == address)
-      == Int(entries.get(address) is some(entry) and entry.is_set_aside)
-  }
-}
-
-spec fn Roster.has_counts_of(self, entries: Map<Address, Entry>) -> Bool {
-  @queue.size == entries.values().count(entry => entry.state() is :waiting)
-    and @set_aside.size == entries.values().count(entry => entry.state() is :looks_blank)
-    and @back_count == entries.values().count(entry => entry.state() is :back)
-    and @lost_count == entries.values().count(entry => entry.state() is :lost(_))
-}
-
 // Reads a waiting page once, and returns it if that brings it back.
 fn Entry.read(edit self, edit reader: Reader) -> Recovered? uses Flash {
   require @state() is :waiting
 
   claim @position == old @position and @recovery.address == old @recovery.address
   claim @recovery.reads() == (old @recovery).reads() + 1
+  claim (result is not none) == (@state() is :back)
 
   is_first = @recovery.readings.is_empty()
   if reader.advance(edit @recovery) is some(recovered) { return recovered }
