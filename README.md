@@ -34,6 +34,7 @@ intact: true, reads: 1
 |-|-|
 | `encode(address, data)` | Turns 4,096 bytes into the 4,608 to store: scrambled data, a CRC-64 and LDPC parity. Only pages in this format can be recovered. |
 | `Reader.recover(address, age_days, budget)` | Returns the data, the best threshold and each reading. Otherwise it fails with `Unrecovered`, which has the reason and the readings. |
+| `rescue.Rescue` | Recovers many pages a little at a time, as shown below. |
 | `Reader.memory` | The remembered thresholds, with `get`, `suggest` and `remember`. |
 | `flash.Flash` | The port that reads a page at one of 256 thresholds. Provide it to use your own chip or model. |
 | `card.Card` | A simulated card. Its `Physics` sets its levels, fading and noise. |
@@ -41,6 +42,60 @@ intact: true, reads: 1
 demo/main.stet reads a card back over twenty years, and charts one rescue. To build and run it: `stet build demo/main.stet -o tmp/demo && tmp/demo`.
 
 code/ has the page format and the decoders, and search/ has the valley, the steering, the confidences and the memory.
+
+## Rescuing a whole card
+A `Rescue` shares your reads among many pages, and can stop and carry on. Pages take turns in rounds of eight reads, so that hopeless ones don't eat the reads that easier ones need.
+
+```stet
+import local/readlevels { Reader }
+import local/readlevels/card { Card, usual_threshold }
+import local/readlevels/flash { Flash }
+import local/readlevels/rescue { Page, Rescue }
+
+fn main() {
+  photo = List.filled(readlevels.data_bytes, u8(42))
+  var camera_card = Card(seed: 1)
+  for address in u64(0)..3 { camera_card.write(address, readlevels.encode(address, photo)) }
+  camera_card.write(3, [0xff; 4608])  // This one is erased.
+  camera_card.leave_in_drawer(days: 1000)
+
+  pages = List.filled_by(4, at => Page { address: u64(at), age_days: 1000 })
+  var reader = Reader(usual_threshold), job = Rescue(pages, budget: 12)
+  while job.counts().waiting > 0 {
+    rescued = with Flash = edit camera_card { job.run(edit reader, allowance: 5) }
+    for page in rescued {
+      Console.print("page {page.address} intact: {page.recovered.data == photo}")
+    }
+
+    counts = job.counts()
+    Console.print("{job.total_reads} reads: {counts.looks_blank} blank, {counts.lost} lost")
+
+    // A written page can look blank, so try those once the others are done.
+    if counts.waiting == 0 { job.try_blank_pages() }
+  }
+}
+```
+```
+page 0 intact: true
+page 1 intact: true
+page 2 intact: true
+5 reads: 1 blank, 0 lost
+10 reads: 0 blank, 0 lost
+15 reads: 0 blank, 0 lost
+16 reads: 0 blank, 1 lost
+```
+
+| Name | What it does |
+|-|-|
+| `Rescue(pages, budget)` | Starts a rescue, and reads nothing. Each page may be read `budget` times over all runs. It fails with `ListedTwice` if an address is repeated. |
+| `run(edit reader, allowance)` | Reads until the allowance is spent or no page is waiting. It hands over the pages that came back, in that order, and only this once. |
+| `try_blank_pages()` | Lets the pages that now look blank wait again, keeping their first read. They're never set aside again, and one whose budget is spent is lost. |
+| `progress(address)` | A page's readings, and its state: `:waiting`, `:back`, `:lost(reason)` or `:looks_blank`. It's none for a page that wasn't listed. |
+| `counts()`, `total_reads` | How many pages are in each state, and the reads so far, including faults. |
+
+**Pages that look blank.** A page is set aside if its first read doesn't bring it back, and at least 95% of its cells read as ones. An erased page does that, but so does a written one if its first threshold is above about 90% of its charged cells. That happens if the chip's levels lie below the usual threshold, if the page has faded very far, or if the threshold was remembered from pages that had faded much less. Data that happens to undo the scrambling is about 94% ones to begin with, and can look blank once a tenth of its charged cells are misread. So call `try_blank_pages` before you take such pages to be empty.
+
+**Memory.** A waiting page takes about 160 bytes, and 4.6 KB more for each read so far, with their number rounded up to a power of two. That's 37 KB after one round, and 75 KB after two. A page that looks blank keeps its one read. One that's back or lost keeps no cells or data, just its 160 bytes and about 20 for each reading. So 262,144 pages take about 40 MB at the start, 1.3 GB if all look blank, and 10 GB if all are still waiting after a round. The pages that a run hands over take 4 KB each, so its allowance limits those too.
 
 ## How well it does
 bench/main.stet recovers 4,096 simulated pages at each age with a budget of 12, 64 times over, which makes 1 GiB. An argument changes the 64. These times are for one core with AVX-512, and leave out the reads themselves.
@@ -65,7 +120,16 @@ These hold for each call of `recover`, whatever the flash answers.
 - **No crash.** It ends and doesn't panic, as long as the same is true of your `Flash` provider, and memory doesn't run out.
 - **No overflow.** None of the one-byte sums in the confidences and the decoder wraps around.
 
-The claims are on `recover` and its helpers, and in proved.stet. They take the standard library's own claims on trust, such as those about the CRC and sorting.
+These hold for a rescue, over all of its runs, whatever the flash answers.
+- **Allowance.** A run never reads more than its allowance, and only reads less if no page is left waiting. Nothing but a run reads.
+- **Reads.** No page is read twice at one threshold or beyond its budget, and no unlisted page is read. A list is refused exactly when it repeats an address, and the refusal names one that it repeats.
+- **Order.** Each read goes to a waiting page in the lowest round, the earliest in the list. A page's first read is where the remembered thresholds suggest at that moment.
+- **Data.** A page is handed over once, by the run in which it came back, and only from cells that passed the same two checks.
+- **The memory.** A page that comes back sets the threshold for similar ages at once, and no other read changes any.
+- **Progress.** The counts agree with the pages' states, and the total with the reads made. A page only looks blank if it has one reading, with at least 35,021 ones.
+- **No crash,** on the same terms as for `recover`.
+
+The claims are on `recover`, `Rescue` and their helpers, and in proved.stet. They take the standard library's own claims on trust, such as those about the CRC and sorting.
 
 ## What's only tested
 - That faded pages come back intact, in few reads, and that the remembered threshold is near the valley's real bottom. That's tried on simulated chips with valleys of many places and shapes, and with stuck cells, but never on a real one.
@@ -74,6 +138,8 @@ The claims are on `recover` and its helpers, and in proved.stet. They take the s
 - That the parity which `encode` writes passes every check, and that the checks cover each cell and share few cells.
 - That the vectorized decoder agrees with a plain version that takes a cell at a time, and that each confidence is about right.
 - Where a recovery starts when no threshold is remembered for its age.
-- The simulated card, and that the example above works from another project (test/importer.sh).
+- That it makes no difference how reads are split among runs, and that each page of a rescue goes as a single recovery would, with the same readings, threshold and reason for being lost. Likewise the order in which pages are handed over, that every page which looks blank is set aside, and what `progress` reports. rescue_model.tests compares all of that with a slow model, and test/faded_cards.sh rescues whole simulated cards.
+- That 262,144 pages take about as long in runs of one read as in one run (test/largest_list.sh). A rescue's memory was only measured by hand.
+- The simulated card, and that the examples above work from another project (test/importer.sh).
 
 `encode` checks at run time that its data is 4,096 bytes, and panics if it isn't.

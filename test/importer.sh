@@ -1,5 +1,5 @@
 #!/bin/sh
-# Adds this package to a new project, and proves and runs README.md's example there. The package's
+# Adds this package to a new project, and proves and runs README.md's examples there. The package's
 # own tests and proofs pass even if one of its imports or proofs only works from inside it.
 set -eu
 
@@ -13,9 +13,13 @@ block() { awk -v wanted="$1" '/^```/ { fences++; next } fences == 2 * wanted - 1
 stet new "$project" tool empty
 cd "$project"
 stet add "$package" local/readlevels
-block 1 > src/main.stet
-block 2 > expected.txt
-stet prove
-stet run src/main.stet > printed.txt
-grep -q 'intact: true' expected.txt
-diff expected.txt printed.txt
+
+# Each example is followed by what it prints.
+for example in 1 3; do
+  block "$example" > src/main.stet
+  block "$((example + 1))" > expected.txt
+  stet prove
+  stet run src/main.stet > printed.txt
+  grep -q 'intact: true' expected.txt
+  diff expected.txt printed.txt
+done
