@@ -311,20 +311,21 @@ pub fn Rescue.try_blank_pages(edit self) uses nothing {
   }
 }
 
-// Whether each page's recovery is just where it was.
+// Whether each page's recovery, and its place in the list, are just as they were.
 pub spec fn Rescue.has_recoveries_of(self, earlier: Rescue) -> Bool {
   every address: Address {
     identical(@entries.get(address)?.recovery, earlier.entries.get(address)?.recovery)
+      and @entries.get(address)?.position == earlier.entries.get(address)?.position
   }
 }
 
 // Returns none if the page wasn't listed.
-pub fn Rescue.progress(self, address: Address) -> Progress? {
+pub fn Rescue.progress(self, address: Address) -> Progress? uses nothing {
   entry = try @entries.get(address)
   Progress { state: entry.state(), readings: entry.recovery.readings }
 }
 
-pub fn Rescue.counts(self) -> Counts {
+pub fn Rescue.counts(self) -> Counts uses nothing {
   claim result.waiting == @entries.values().count(entry => entry.state() is :waiting)
   claim result.back == @entries.values().count(entry => entry.state() is :back)
   claim result.lost == @entries.values().count(entry => entry.state() is :lost(_))
