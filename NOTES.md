@@ -1,7 +1,7 @@
 # Notes
 
 ## Open questions
-None.
+- **What should happen if a batch names a page that's already in the rescue?** The ticket doesn't say, and a directory could well name a page twice. Starting that page afresh would break rules 1 to 3. For now the whole batch is refused with `ListedTwice`, whatever that page's state or age, since the list would then have it twice. The other safe choice is to skip that page and add the rest, which would silently ignore its new age.
 
 ## Rules that must always hold
 1. My page is never read twice at the same threshold in one recovery, or in one rescue over all its runs.
@@ -11,6 +11,8 @@ None.
 5. A faded page that still has a clear valley comes back exactly as I wrote it. README.md says how many wrong cells that allows. If a rescue sets it aside as looking blank, that's once I ask to try it.
 6. Once a page has come back, others of a similar age start from its best threshold.
 7. A run never reads more than its allowance. How I split my reads among runs makes no difference to the reads made, the pages returned or the thresholds remembered.
+8. Adding pages to a rescue reads nothing, and leaves the remembered thresholds alone.
+9. A refused batch changes nothing: none of its pages is added.
 
 ## Other rules
 - Every read counts against the budget, including the first. A budget of 0 fails without reading.
@@ -28,11 +30,13 @@ None.
 - The simulated card reports a fault for an address that was never written.
 
 ## Other rules of a rescue
-- A list that has an address twice is refused, whatever the ages. The address named is the first that's met for a second time.
+- A list or a batch that has an address twice is refused, whatever the ages. The address named is the first that's met for a second time. A batch with no such repeat is refused if any of its pages is already in the rescue, and the first of those is named.
+- A batch can be added before or between any runs, even when no page is waiting, and may be empty. It joins the end of the list in the order given, and counts in the progress at once.
+- An added page starts with no readings and the whole budget, so it's in the first round, or lost at once if the budget is 0.
 - Pages take turns in rounds of eight reads. Each read goes to a waiting page in the lowest round, the earliest in the list. Unspent allowance isn't carried over.
 - A page's first read is where the remembered thresholds suggest at that moment. From there it goes as a single recovery would, and it's lost as soon as one of the three reasons is true.
 - A fault loses only that page. It uses one read of the allowance, and counts in the total.
 - A page looks blank if its first read didn't bring it back and at least 35,021 of its cells (95%) read as ones, even if that read spent its budget.
-- Asking to try the blank-looking pages covers those that look blank at that moment. They keep their first read, and so rejoin the first round, and are never set aside again. One whose budget is spent is lost at once.
-- A list may have 262,144 pages, and a longer one isn't refused. Many small runs take about as long as one large one.
+- Asking to try the blank-looking pages covers those that look blank at that moment, and none that's added later. They keep their first read, and so rejoin the first round, and are never set aside again. One whose budget is spent is lost at once.
+- A list may have 262,144 pages, and a longer one isn't refused. Many small runs take about as long as one large one, even if the pages are added one at a time between them.
 - A rescue keeps no cells or data for a page that's back or lost, just its readings.
