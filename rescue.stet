@@ -2,7 +2,7 @@
 // need.
 //
 // List the pages in a `Rescue`, and call `run` with as many reads as you can spare, as often as you
-// like.
+// like. Between runs, `add_pages` puts more on the list.
 
 pub module
 
@@ -45,6 +45,9 @@ ListedTwice is Shown {
 pub unique type Rescue {
   entries: Map<Address, Entry>,
   roster: Roster,
+
+  // How often each page may be read, over all runs.
+  budget: Size,
 
   // The reads of all runs so far, including faults.
   pub readonly total_reads: Size = 0,
@@ -92,34 +95,39 @@ pub fn Rescue.new(pages: [Page], budget: Size) -> Rescue fails ListedTwice uses 
     }
   }
 
-  var entries = Map<Address, Entry>(), roster = Roster {}
-  for position, page in pages {
-    invariant every address, entry in entries { entry.recovery.address == address }
-    invariant roster.has_turns_of(entries)
-    invariant roster.has_blanks_of(entries)
-    invariant roster.has_counts_of(entries) and reads_of(entries) == 0
-    invariant every address: Address {
-      times_listed(pages[..position], address) == Int(entries.has(address))
-    }
+  var rescue = Rescue { entries: Map(), roster: Roster {}, budget }
+  rescue.entries.reserve(pages.size)
+  rescue.add_pages(pages)
+  rescue
+}
 
-    invariant every _, entry in entries {
-      entry.recovery.budget == budget and entry.recovery.reads() == 0
-    }
+// Adds pages to the end of the list, each with the whole budget. If the batch repeats an address,
+// or has one that's already listed, none of it is added.
+pub fn Rescue.add_pages(edit self, batch: [Page]) fails ListedTwice uses nothing {
+  if first_repeat(batch) is some(address) { fail ListedTwice { address } }
 
-    invariant every at in 0..position {
-      entries.get(pages[at].address) is some(entry)
-        and entry.position == at
-        and entry.recovery.age_days == pages[at].age_days
-        and entry.state() == if budget == 0 { :lost(:budget_spent) } else { :waiting }
-    }
-
-    if entries.has(page.address) { fail ListedTwice { address: page.address } }
-    entry = Entry { position, recovery: Recovery(page.address, page.age_days, budget) }
-    roster.add(entry)
-    entries[page.address] = entry
+  // Starting a page afresh would repeat its reads, and could hand it over again.
+  if batch.first_where(page => @entries.has(page.address)) is some(page) {
+    fail ListedTwice { address: page.address }
   }
 
-  Rescue { entries, roster }
+  for page in batch {
+    recovery = Recovery(page.address, page.age_days, @budget)
+    entry = Entry { position: @entries.size, recovery }
+    @roster.add(entry)
+    @entries[page.address] = entry
+  }
+}
+
+// The first address that's met for a second time.
+fn first_repeat(pages: [Page]) -> Address? {
+  var seen = Set<Address>()
+  seen.reserve(pages.size)
+  for page in pages {
+    if not seen.add(page.address) { return page.address }
+  }
+
+  none
 }
 
 pub spec fn times_listed(pages: [Page], address: Address) -> Int {

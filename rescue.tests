@@ -235,3 +235,116 @@ test "a page that's asked for rejoins the first round, and later ones are still 
     == turns.flat_map(((reads, address)) => List.filled(reads, address))
   expect rescue.state_of(2) == :looks_blank
 }
+
+fn pages_at(addresses: [Address], age_days: u32 = 0) -> List<Page> {
+  addresses.map(address => Page { address, age_days })
+}
+
+// The address of each read, from how many reads in a row go to each page.
+fn reads_in(turns: [(Int, Address)]) -> List<Address> {
+  turns.flat_map(((reads, address)) => List.filled(reads, address))
+}
+
+test "pages can be added when none is waiting, and start from what's remembered"
+    with Flash = card_of([:good, :good, :good], days: 1000) {
+  var reader = Reader(usual_threshold), rescue = Rescue(first_pages(1, age_days: 1000), budget: 12)
+  expect addresses_of(rescue.run(edit reader, allowance: 10)) == [0]
+  expect rescue.thresholds_read(0) == [128, 103]
+
+  rescue.add_pages(pages_at([1, 2], age_days: 1000))
+  expect rescue.counts() == Counts { waiting: 2, back: 1, lost: 0, looks_blank: 0 }
+  expect rescue.total_reads == 2 and Flash.read.calls.size == 2
+  for address in u64(1)..3 {
+    expect rescue.progress(address) == Progress { state: :waiting, readings: [] }
+  }
+
+  rescued = rescue.run(edit reader, allowance: 10)
+  expect addresses_of(rescued) == [1, 2] and rescued.all(one => one.recovered.data == photo)
+  expect Flash.read.calls[2..].map(call => (call.args.address, call.args.threshold))
+    == [(1, 103), (2, 103)]
+}
+
+test "an added page starts from what's remembered when it's read, and not when it's added"
+    with Flash = card_of([:good, :good], days: 1000) {
+  var reader = Reader(usual_threshold), rescue = Rescue(first_pages(1, age_days: 1000), budget: 12)
+  expect rescue.run(edit reader, allowance: 1) == []
+  rescue.add_pages(pages_at([1], age_days: 1000))
+  expect addresses_of(rescue.run(edit reader, allowance: 10)) == [0, 1]
+  expect rescue.thresholds_read(1) == [103]
+}
+
+test "an added page goes after those in the first round, and ahead of those in later ones"
+    with Flash = card_of([:misplaced, :good]) {
+  (early, later) = each((3, reads_in([(5, 0), (1, 1), (10, 0)])), (10, reads_in([(1, 1), (8, 0)])))
+
+  var reader = Reader(usual_threshold), rescue = Rescue(first_pages(1), budget: 18)
+  _ = rescue.run(edit reader, allowance: early)
+  rescue.add_pages(pages_at([1]))
+  expect addresses_of(rescue.run(edit reader, allowance: 100)) == [1]
+  expect Flash.read.calls[early..].map(call => call.args.address) == later
+  expect rescue.state_of(1) == :back and rescue.state_of(0) == :lost(:budget_spent)
+  expect rescue.total_reads == 19
+}
+
+test "an added page catches up, and then keeps its place at the end of the list"
+    with Flash = card_of([:misplaced, :misplaced]) {
+  var reader = Reader(usual_threshold), rescue = Rescue(pages_at([1]), budget: 18)
+  _ = rescue.run(edit reader, allowance: 16)
+  rescue.add_pages(pages_at([0]))
+  _ = rescue.run(edit reader, allowance: 100)
+  expect Flash.read.calls[16..].map(call => call.args.address)
+    == reads_in([(16, 0), (2, 1), (2, 0)])
+  for address in u64(0)..2 { expect rescue.state_of(address) == :lost(:budget_spent) }
+}
+
+test "an added page is set aside, though earlier blank ones were asked for"
+    with Flash = card_of([:erased, :erased]) {
+  var reader = Reader(usual_threshold), rescue = Rescue(first_pages(1), budget: 12)
+  _ = rescue.run(edit reader, allowance: 100)
+  expect rescue.state_of(0) == :looks_blank
+
+  rescue.try_blank_pages()
+  rescue.add_pages(pages_at([1]))
+  _ = rescue.run(edit reader, allowance: 100)
+  expect Flash.read.calls[1..].map(call => call.args.address) == reads_in([(7, 0), (1, 1), (4, 0)])
+  expect rescue.state_of(0) == :lost(:budget_spent) and rescue.state_of(1) == :looks_blank
+}
+
+test "a batch that repeats an address is refused whole, and the rescue can still be used" {
+  var rescue = Rescue(first_pages(1), budget: 12)
+  batch = pages_at([4, 7]) + pages_at([4], age_days: each(0, 30))
+  expect rescue.add_pages(batch) fails ListedTwice { address: 4 }
+  expect rescue.progress(4) is none and rescue.progress(7) is none
+  expect rescue.counts() == Counts { waiting: 1, back: 0, lost: 0, looks_blank: 0 }
+
+  rescue.add_pages([])
+  expect rescue.counts() == Counts { waiting: 1, back: 0, lost: 0, looks_blank: 0 }
+
+  rescue.add_pages(pages_at([7, 4]))
+  expect rescue.counts() == Counts { waiting: 3, back: 0, lost: 0, looks_blank: 0 }
+}
+
+test "a batch with a page that's already listed is refused whole, whatever that page's state"
+    with Flash = card_of([:good, :unwritten, :erased, :misplaced]) {
+  var reader = Reader(usual_threshold), rescue = Rescue(first_pages(4), budget: 12)
+  _ = rescue.run(edit reader, allowance: 5)
+  listed = u64(each(0..4))
+  before = rescue.progress(listed)
+
+  expect rescue.add_pages(pages_at([9, listed], age_days: 30)) fails ListedTwice { address: listed }
+  expect rescue.progress(9) is none and rescue.progress(listed) == before
+  expect rescue.counts() == Counts { waiting: 1, back: 1, lost: 1, looks_blank: 1 }
+}
+
+test "a refusal names the batch's own first repeat, or else its first page that's already listed" {
+  var rescue = Rescue(first_pages(2), budget: 12)
+  expect rescue.add_pages(pages_at([0, 4, 7, 7, 4])) fails ListedTwice { address: 7 }
+  expect rescue.add_pages(pages_at([4, 1, 0])) fails ListedTwice { address: 1 }
+}
+
+test "with a budget of 0, an added page is lost before any run" {
+  var rescue = Rescue(first_pages(1), budget: 0)
+  rescue.add_pages(pages_at([1]))
+  expect rescue.progress(1) == Progress { state: :lost(:budget_spent), readings: [] }
+  expect rescue.counts() == Counts { waiting: 0, back: 0, lost: 2, looks_blank: 0 }
+}
