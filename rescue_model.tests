@@ -3,7 +3,7 @@
 
 import ./flash { Address, Cells, Flash, Threshold }
 import ./readlevels { Memory, Reader, Reading, Recovered, data_bytes, encode }
-import ./rescue { Counts, Page, Progress, Rescue, Rescued, State }
+import ./rescue { Counts, ListedTwice, Page, Progress, Rescue, Rescued, State }
 
 // A page that reads as all zeros below `lowest`, as written for `width` thresholds, and as all ones
 // above those. So it may come back after any number of reads, or never, and may look blank.
@@ -45,9 +45,24 @@ data ModelPage { page: Page, state: State, reads: Size = 0, plan: Plan? = none }
 type Model {
   windows: List<Window>,
   budget: Size,
-  pages: List<ModelPage>,
+  pages: List<ModelPage> = [],
   memory: Memory = Memory(128),
   asked: List<(Address, Threshold)> = [],
+}
+
+// Returns the address to name if the batch is refused.
+fn Model.add_pages(edit self, batch: [Page]) -> Address? {
+  for at, page in batch {
+    if batch[..at].any(earlier => earlier.address == page.address) { return page.address }
+  }
+
+  for page in batch {
+    if @progress(page.address) is not none { return page.address }
+  }
+
+  state: State = if @budget == 0 { :lost(:budget_spent) } else { :waiting }
+  for page in batch { @pages.push(ModelPage { page, state }) }
+  none
 }
 
 fn Model.plan_for(self, page: Page) -> Plan {
@@ -113,6 +128,10 @@ fn Model.counts(self) -> Counts {
   }
 }
 
+fn Model.progress(self, address: Address) -> Progress? {
+  @pages.first_where(listed => listed.page.address == address).map(listed => listed.progress())
+}
+
 fn ModelPage.progress(self) -> Progress {
   readings: List<Reading> = if @plan is some(plan) {
     copy plan.readings.first_items(@reads)
@@ -126,28 +145,52 @@ fn ModelPage.progress(self) -> Progress {
 type Allowance = Int where 0 <= it <= 30
 type Budget = Int where 0 <= it <= 20
 
+type StartingSize = Int where 0 <= it <= 5
+
+// A batch may be empty, repeat an address or have one that's already listed.
+type Batch = List<(KnownAddress, Age)> where it.size <= 3
+type KnownAddress = Address where it < 5
+
 // The caller may also use the reader for other things between runs, and so change its memory.
-type Step = run(Allowance) | try_blank_pages | remember(Age, Threshold)
+type Step = run(Allowance) | add(Batch) | add_the_rest | try_blank_pages | remember(Age, Threshold)
+
+fn add_to_both(edit real: Rescue, edit model: Model, batch: [Page]) {
+  if model.add_pages(batch) is some(address) {
+    expect real.add_pages(batch) fails ListedTwice { address }
+  } else {
+    expect real.add_pages(batch) succeeds
+  }
+}
 
 // The model takes one read at a time, so this also shows that it's the same however they're split.
-test "a rescue agrees with the model" (windows: [Window; 5], budget: Budget, steps: List<Step>) {
+test "a rescue agrees with the model" (
+  windows: [Window; 5],
+  starting_size: StartingSize,
+  budget: Budget,
+  steps: List<Step>,
+) {
   pages = [u64(3), 0, 4, 2, 1].map(address => {
     Page { address, age_days: windows[Int(address)].age_days }
   })
 
-  state: State = if budget == 0 { :lost(:budget_spent) } else { :waiting }
-  var model = Model {
-    windows: copy windows[..],
-    budget,
-    pages: pages.map(page => ModelPage { page, state }),
-  }
+  var model = Model { windows: copy windows[..], budget }
+  expect model.add_pages(pages[..starting_size]) is none
 
-  var chip = Chip { windows: copy windows[..] }, reader = Reader(128), real = Rescue(pages, budget)
-  for step in steps + [:run(30), :try_blank_pages, :run(30), :run(30)] {
+  var chip = Chip { windows: copy windows[..] }, reader = Reader(128)
+  var real = Rescue(pages[..starting_size], budget)
+  for step in steps + [:add_the_rest, :run(30), :try_blank_pages, :run(30), :run(30)] {
     match step {
       :run(allowance) => {
         rescued = with Flash = edit chip { real.run(edit reader, allowance) }
         expect rescued == model.run(allowance)
+      }
+      :add(batch) => {
+        added = batch.map(((address, age_days)) => Page { address, age_days })
+        add_to_both(edit real, edit model, added)
+      }
+      :add_the_rest => {
+        unlisted = pages.filter(page => model.progress(page.address) is none)
+        add_to_both(edit real, edit model, unlisted)
       }
       :try_blank_pages => {
         real.try_blank_pages()
@@ -161,8 +204,8 @@ test "a rescue agrees with the model" (windows: [Window; 5], budget: Budget, ste
 
     expect chip.asked == model.asked and real.total_reads == model.asked.size
     expect reader.memory == model.memory and real.counts() == model.counts()
-    for listed in model.pages {
-      expect real.progress(listed.page.address) == listed.progress()
+    for page in pages {
+      expect real.progress(page.address) == model.progress(page.address)
     }
   }
 
