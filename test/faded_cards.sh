@@ -13,5 +13,6 @@ mostly erased, rescued: 202 reads, 50 back, 150 blank
 very old, one at a time: 104 back in 1000 reads
 very old, rescued: 151 back in 1000 reads
 in the end: 0 waiting, 170 back: true, intact: true
+added: 151 back in 1000 reads, as if listed: true
 back after round one: true, as in one recovery: true
 END

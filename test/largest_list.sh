@@ -1,5 +1,5 @@
 #!/bin/sh
-# Rescues the largest list of pages that's promised, in one run and in many.
+# Rescues the largest list of pages that's promised, in one run, in many, and added one at a time.
 set -eu
 
 work=$(mktemp -d)
@@ -13,4 +13,8 @@ diff - "$work/printed" <<END
 442368 reads, 65536 back, 196608 lost
 442368 reads, 65536 back, 196608 lost
 small runs take about as long: true
+442368 reads, 65536 back, 196608 lost
+adding takes about as long: true
+442368 reads, 65536 back, 196608 lost
+adding takes about as long: true
 END

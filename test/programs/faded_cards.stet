@@ -1,8 +1,9 @@
-// Rescues three simulated cards, and compares that with recovering their pages one at a time.
+// Rescues whole simulated cards, and compares that with recovering or adding their pages one at a
+// time.
 
 import readlevels { Reader, data_bytes }
 import readlevels/card { Card, Physics, usual_threshold }
-import readlevels/flash { Flash }
+import readlevels/flash { Address, Cells, Flash, Threshold }
 import readlevels/rescue { Page, Rescue }
 
 const photo = List.filled(data_bytes, u8(42))
@@ -10,6 +11,7 @@ const photo = List.filled(data_bytes, u8(42))
 fn main() {
   mostly_erased()
   very_old()
+  added_before_any_run()
   without_noise()
 }
 
@@ -40,6 +42,29 @@ fn very_old() {
   Console.print(
     "in the end: {job.counts().waiting} waiting, 170 back: {all.size >= 170}, intact: {is_intact}"
   )
+}
+
+// A card that notes each read that it's asked for.
+type WatchedCard { source: Card, asked: List<(Address, Threshold)> = [] }
+
+WatchedCard is Flash {
+  fn read(edit self, address: Address, threshold: Threshold, edit cells: Cells) -> Flash.read {
+    @asked.push((address, threshold))
+    with Flash = edit @source { Flash.read(address, threshold, edit cells) }
+  }
+}
+
+fn added_before_any_run() {
+  var watched = WatchedCard { source: card_of(good: 200, erased: 0, days: 5110) }
+  var twin = copy watched
+  var reader = Reader(usual_threshold), grown = Rescue([], budget: 40)
+  for page in all_pages(age_days: 5110) { grown.add_pages([page]) }
+  rescued = with Flash = edit watched { grown.run(edit reader, allowance: 1000) }
+
+  var other = Reader(usual_threshold), listed = Rescue(all_pages(age_days: 5110), budget: 40)
+  expected = with Flash = edit twin { listed.run(edit other, allowance: 1000) }
+  is_same = watched.asked == twin.asked and rescued == expected
+  Console.print("added: {rescued.size} back in {watched.asked.size} reads, as if listed: {is_same}")
 }
 
 // Without noise, a read doesn't depend on earlier ones. So a page that sat out some rounds, while

@@ -1,4 +1,5 @@
-// Rescues 262,144 pages in one run, and then in runs of one read, and compares their times.
+// Rescues 262,144 pages in one run, in runs of one read, and by adding them one at a time, and
+// compares their times.
 
 import readlevels { Reader, data_bytes }
 import readlevels/flash { Address, Cells, Flash, Threshold }
@@ -31,14 +32,27 @@ fn main() {
 
   // A scan of the list in each run would take hundreds of times as long.
   Console.print("small runs take about as long: {small < large * 4}")
+
+  // Short runs let the waiting pages pile up, and long ones leave none.
+  for allowance in [1, 1 << 40] {
+    added = time_rescue(allowance, starting_size: 0)
+    Log.line("adding them one at a time, with runs of {allowance}, took {added}")
+    Console.print("adding takes about as long: {added < large * 4}")
+  }
 }
 
-fn time_rescue(allowance: Size) -> Duration {
+// Pages after the starting list are added one at a time, with a run after each.
+fn time_rescue(allowance: Size, starting_size: Size = page_count) -> Duration {
   pages = List.filled_by(page_count, at => Page { address: u64(at), age_days: 0 })
   start = Clock.monotonic()
-  var reader = Reader(128), job = Rescue(pages, budget: 12) catch _ { panic("none is repeated") }
-  var handed_over = 0
-  while job.counts().waiting > 0 {
+  var reader = Reader(128), job = Rescue(pages[..starting_size], budget: 12)
+  var listed = starting_size, handed_over = 0
+  while listed < page_count or job.counts().waiting > 0 {
+    if listed < page_count {
+      job.add_pages([pages[listed]])
+      listed += 1
+    }
+
     rescued = with Flash = QuickChip {} { job.run(edit reader, allowance) }
     handed_over += rescued.count(one => job.progress(one.address)?.state == :back)
     job.try_blank_pages()
