@@ -53,6 +53,7 @@ pub unique type Rescue {
   pub readonly total_reads: Size = 0,
 }
   claim every address, entry in @entries { entry.recovery.address == address }
+  claim every _, entry in @entries { entry.position < @entries.size }
   claim @roster.has_turns_of(@entries)
   claim @roster.has_blanks_of(@entries)
   claim @roster.has_counts_of(@entries)
@@ -80,6 +81,7 @@ data Turn { round: Size, position: Size, address: Address }
 pub fn Rescue.new(pages: [Page], budget: Size) -> Rescue fails ListedTwice uses nothing {
   claim fails == pages.any(page => times_listed(pages, page.address) > 1)
   claim if fails refusal { times_listed(pages, refusal.address) > 1 }
+  claim if succeeds { result.whole_budget() == budget }
   claim if succeeds {
     every address: Address {
       result.reads_left(address) == if times_listed(pages, address) > 0 { budget } else { 0 }
@@ -104,6 +106,24 @@ pub fn Rescue.new(pages: [Page], budget: Size) -> Rescue fails ListedTwice uses 
 // Adds pages to the end of the list, each with the whole budget. If the batch repeats an address,
 // or has one that's already listed, none of it is added.
 pub fn Rescue.add_pages(edit self, batch: [Page]) fails ListedTwice uses nothing {
+  spec has_repeat = batch.any(page => times_listed(batch, page.address) > 1)
+
+  // A refusal names a page that's at fault, and changes nothing.
+  claim fails == (has_repeat or batch.any(page => (old self).is_listed(page.address)))
+  claim if fails refusal {
+    if has_repeat {
+      times_listed(batch, refusal.address) > 1
+    } else {
+      times_listed(batch, refusal.address) > 0 and @is_listed(refusal.address)
+    }
+  }
+
+  claim if fails { identical(self, old self) }
+
+  // The batch comes after every earlier page, in order, and nothing else changes.
+  claim if succeeds { @extends(old self, batch) }
+  claim @total_reads == old @total_reads and @whole_budget() == (old self).whole_budget()
+
   if first_repeat(batch) is some(address) { fail ListedTwice { address } }
 
   // Starting a page afresh would repeat its reads, and could hand it over again.
@@ -111,7 +131,16 @@ pub fn Rescue.add_pages(edit self, batch: [Page]) fails ListedTwice uses nothing
     fail ListedTwice { address: page.address }
   }
 
-  for page in batch {
+  for at, page in batch {
+    invariant every address, entry in @entries { entry.recovery.address == address }
+    invariant every _, entry in @entries { entry.position < @entries.size }
+    invariant @roster.has_turns_of(@entries)
+    invariant @roster.has_blanks_of(@entries)
+    invariant @roster.has_counts_of(@entries) and @total_reads == reads_of(@entries)
+    invariant @extends(old self, batch[..at])
+
+    prove times_listed(batch, page.address) <= 1 and times_listed(batch[..at], page.address) == 0
+    prove not @entries.has(page.address)
     recovery = Recovery(page.address, page.age_days, @budget)
     entry = Entry { position: @entries.size, recovery }
     @roster.add(entry)
@@ -119,11 +148,44 @@ pub fn Rescue.add_pages(edit self, batch: [Page]) fails ListedTwice uses nothing
   }
 }
 
+pub spec fn Rescue.is_listed(self, address: Address) -> Bool { @entries.has(address) }
+
+// Whether this is `earlier` with the batch at the end of its list, unread and with the whole
+// budget.
+pub spec fn Rescue.extends(self, earlier: Rescue, batch: [Page]) -> Bool {
+  @entries.size == earlier.entries.size + batch.size
+    and (every address: Address {
+      if times_listed(batch, address) == 0 {
+        identical(@entries.get(address), earlier.entries.get(address))
+      } else {
+        @entries.get(address) is some(entry)
+          and entry.recovery.budget == earlier.budget
+          and entry.recovery.reads() == 0
+      }
+    })
+    and every at, page in batch {
+      @entries.get(page.address) is some(entry)
+        and entry.position == earlier.entries.size + at
+        and entry.recovery.age_days == page.age_days
+        and entry.state() == if earlier.budget == 0 { :lost(:budget_spent) } else { :waiting }
+    }
+}
+
 // The first address that's met for a second time.
 fn first_repeat(pages: [Page]) -> Address? {
+  claim if result is some(address) {
+    times_listed(pages, address) > 1
+  } else {
+    every address: Address { times_listed(pages, address) <= 1 }
+  }
+
   var seen = Set<Address>()
   seen.reserve(pages.size)
-  for page in pages {
+  for at, page in pages {
+    invariant every address: Address {
+      times_listed(pages[..at], address) == Int(seen.has(address))
+    }
+
     if not seen.add(page.address) { return page.address }
   }
 
@@ -147,7 +209,12 @@ pub fn Rescue.run(edit self, edit reader: Reader, allowance: Size) -> List<Rescu
     (old self).may_read(address, threshold) and not Flash.read(address, threshold) called
   }
 
+  claim every address: Address {
+    Flash.read(address).calls.size <= (old self).reads_left(address)
+  }
+
   claim @accounts_for_reads(old self)
+  claim @has_list_of(old self)
   claim never uses Flash except [Rescue.read_next]
 
   // It hands over each page that came back, once, and only those pages alter the memory.
@@ -160,6 +227,7 @@ pub fn Rescue.run(edit self, edit reader: Reader, allowance: Size) -> List<Rescu
   for spent in 0..allowance {
     invariant Flash.read.calls.size == spent and @total_reads == old @total_reads + spent
     invariant @accounts_for_reads(old self)
+    invariant @has_list_of(old self)
     invariant @hands_over(rescued, old self)
     invariant every page in rescued { is_verified(page) }
     invariant @learns_only_from(rescued, old reader.memory, reader.memory)
@@ -171,6 +239,8 @@ pub fn Rescue.run(edit self, edit reader: Reader, allowance: Size) -> List<Rescu
 
   rescued
 }
+
+pub spec fn Rescue.whole_budget(self) -> Int { @budget }
 
 // What's left of a page's budget. One that wasn't listed has none.
 pub spec fn Rescue.reads_left(self, address: Address) -> Int {
@@ -197,6 +267,12 @@ pub spec fn Rescue.accounts_for_reads(self, earlier: Rescue) -> Bool {
         }
       }
   }
+}
+
+// Whether the same pages are listed, with the same budget.
+pub spec fn Rescue.has_list_of(self, earlier: Rescue) -> Bool {
+  @budget == earlier.budget
+    and every address: Address { @is_listed(address) == earlier.is_listed(address) }
 }
 
 spec fn Rescue.is_back(self, address: Address) -> Bool {
@@ -305,6 +381,7 @@ pub fn Rescue.try_blank_pages(edit self) uses nothing {
 
   while @roster.set_aside.pop() is some(address) {
     invariant every listed, entry in @entries { entry.recovery.address == listed }
+    invariant every _, entry in @entries { entry.position < @entries.size }
     invariant @roster.has_turns_of(@entries)
     invariant @roster.has_blanks_of(@entries)
     invariant @roster.has_counts_of(@entries) and @total_reads == reads_of(@entries)
