@@ -88,6 +88,7 @@ page 2 intact: true
 | Name | What it does |
 |-|-|
 | `Rescue(pages, budget)` | Starts a rescue, and reads nothing. Each page may be read `budget` times over all runs. It fails with `ListedTwice` if an address is repeated. |
+| `add_pages(batch)` | Adds pages to the end of the list, and reads nothing. It fails with `ListedTwice` if the batch repeats an address or has one that's already listed, and then adds none. |
 | `run(edit reader, allowance)` | Reads until the allowance is spent or no page is waiting. It hands over the pages that came back, in that order, and only this once. |
 | `try_blank_pages()` | Lets the pages that now look blank wait again, keeping their first read. They're never set aside again, and one whose budget is spent is lost. |
 | `progress(address)` | A page's readings, and its state: `:waiting`, `:back`, `:lost(reason)` or `:looks_blank`. It's none for a page that wasn't listed. |
@@ -96,6 +97,52 @@ page 2 intact: true
 **Pages that look blank.** A page is set aside if its first read doesn't bring it back, and at least 95% of its cells read as ones. An erased page does that, but so does a written one if its first threshold is above about 90% of its charged cells. That happens if the chip's levels lie below the usual threshold, if the page has faded very far, or if the threshold was remembered from pages that had faded much less. Data that happens to undo the scrambling is about 94% ones to begin with, and can look blank once a tenth of its charged cells are misread. So call `try_blank_pages` before you take such pages to be empty.
 
 **Memory.** A waiting page takes about 160 bytes, and 4.6 KB more for each read so far, with their number rounded up to a power of two. That's 37 KB after one round, and 75 KB after two. A page that looks blank keeps its one read. One that's back or lost keeps no cells or data, just its 160 bytes and about 20 for each reading. So 262,144 pages take about 40 MB at the start, 1.3 GB if all look blank, and 10 GB if all are still waiting after a round. The pages that a run hands over take 4 KB each, so its allowance limits those too.
+
+## Adding pages as you go
+You can add a batch of pages before the first run or between any two, even when no page is waiting. Here page 0 is a directory, whose first bytes are the addresses of two photos.
+
+```stet
+import local/readlevels { Reader }
+import local/readlevels/card { Card, usual_threshold }
+import local/readlevels/flash { Flash }
+import local/readlevels/rescue { Page, Rescue }
+
+fn main() {
+  photo = List.filled(readlevels.data_bytes, u8(42))
+  var directory: List<u8> = [7, 4], camera_card = Card(seed: 1)
+  directory.grow_to(readlevels.data_bytes, 0)
+  camera_card.write(0, readlevels.encode(0, directory))
+  for address in [u64(4), 7] { camera_card.write(address, readlevels.encode(address, photo)) }
+  camera_card.leave_in_drawer(days: 1000)
+
+  var reader = Reader(usual_threshold)
+  var job = Rescue([Page { address: 0, age_days: 1000 }], budget: 12)
+  while job.counts().waiting > 0 {
+    rescued = with Flash = edit camera_card { job.run(edit reader, allowance: 5) }
+    for page in rescued {
+      if page.address == 0 {
+        // A page can only be listed once, so leave out repeats and any that the rescue already has.
+        named = Set.of(page.recovered.data[..2].map(byte => u64(byte)))
+        unlisted = named.filter(address => job.progress(address) is none)
+        job.add_pages(unlisted.map(address => Page { address, age_days: 1000 }))
+      } else {
+        Console.print("page {page.address} intact: {page.recovered.data == photo}")
+      }
+    }
+  }
+
+  Console.print("{job.total_reads} reads")
+}
+```
+```
+page 7 intact: true
+page 4 intact: true
+4 reads
+```
+
+An added page starts out waiting, with no readings and the rescue's whole budget, or lost if that's 0. So it's in the first round: it goes after the earlier pages that are still in that round, and ahead of those in later ones. Its first read is where the remembered thresholds suggest when that read is made. It's set aside if it looks blank, even if you called `try_blank_pages` earlier. `progress` and `counts` include it at once.
+
+A batch is refused whole if it has an address twice, or a page that's already in the rescue, even one that's back or lost. The failure names that address, and the rescue carries on as it was. An empty batch is accepted. To try a lost page again, start a new rescue.
 
 ## How well it does
 bench/main.stet recovers 4,096 simulated pages at each age with a budget of 12, 64 times over, which makes 1 GiB. An argument changes the 64. These times are for one core with AVX-512, and leave out the reads themselves.
@@ -120,9 +167,10 @@ These hold for each call of `recover`, whatever the flash answers.
 - **No crash.** It ends and doesn't panic, as long as the same is true of your `Flash` provider, and memory doesn't run out.
 - **No overflow.** None of the one-byte sums in the confidences and the decoder wraps around.
 
-These hold for a rescue, over all of its runs, whatever the flash answers.
+These hold for a rescue, over all of its runs, whenever pages are added and whatever the flash answers.
 - **Allowance.** A run never reads more than its allowance, and only reads less if no page is left waiting. Nothing but a run reads.
 - **Reads.** No page is read twice at one threshold or beyond its budget, and no unlisted page is read. A list is refused exactly when it repeats an address, and the refusal names one that it repeats.
+- **Adding pages.** A batch is refused exactly when it repeats an address or has one that's already listed. The refusal names such an address, and changes nothing. An accepted batch goes after every earlier page, in the order given, with the ages given, no reads and the whole budget. The earlier pages and the total stay as they were. Adding is given neither the flash nor the reader, so it can't read or change a threshold.
 - **Order.** Each read goes to a waiting page in the lowest round, the earliest in the list. A page's first read is where the remembered thresholds suggest at that moment.
 - **Data.** A page is handed over once, by the run in which it came back, and only from cells that passed the same two checks.
 - **The memory.** A page that comes back sets the threshold for similar ages at once, and no other read changes any.
@@ -138,8 +186,8 @@ The claims are on `recover`, `Rescue` and their helpers, and in proved.stet. The
 - That the parity which `encode` writes passes every check, and that the checks cover each cell and share few cells.
 - That the vectorized decoder agrees with a plain version that takes a cell at a time, and that each confidence is about right.
 - Where a recovery starts when no threshold is remembered for its age.
-- That it makes no difference how reads are split among runs, and that each page of a rescue goes as a single recovery would, with the same readings, threshold and reason for being lost. Likewise the order in which pages are handed over, that every page which looks blank is set aside, and what `progress` reports. rescue_model.tests compares all of that with a slow model, and test/faded_cards.sh rescues whole simulated cards.
-- That 262,144 pages take about as long in runs of one read as in one run (test/largest_list.sh). A rescue's memory was only measured by hand.
+- That it makes no difference how reads are split among runs, and that each page of a rescue goes as a single recovery would, with the same readings, threshold and reason for being lost. Likewise the order in which pages are handed over, that every page which looks blank is set aside, which address a refusal names if several are at fault, and what `progress` reports. rescue_model.tests compares all of that with a slow model, and test/faded_cards.sh rescues whole simulated cards.
+- That 262,144 pages take about as long in runs of one read, or added one at a time with a run after each, as in one run (test/largest_list.sh). A rescue's memory was only measured by hand.
 - The simulated card, and that the examples above work from another project (test/importer.sh).
 
 `encode` checks at run time that its data is 4,096 bytes, and panics if it isn't.

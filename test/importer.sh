@@ -15,7 +15,7 @@ cd "$project"
 stet add "$package" local/readlevels
 
 # Each example is followed by what it prints.
-for example in 1 3; do
+for example in 1 3 5; do
   block "$example" > src/main.stet
   block "$((example + 1))" > expected.txt
   stet prove
