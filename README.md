@@ -163,19 +163,22 @@ These hold for each call of `recover`, whatever the flash answers.
 - **Data.** It returns data only from cells that fail no parity check and match their checksum. Both are checked on every call, and the proof is that the checks are right and that nothing gets around them. The data is what `encode` was given, if the cells' first 4,096 bytes were restored exactly. That wrong cells don't pass both checks by chance is very likely, and can't be proved.
 - **Giving up.** It only says that the budget is spent if it is, and that every threshold was tried if all 256 were. It reports a fault exactly when the flash did. It never gives up on a read whose parity and checksum already pass.
 - **Readings.** Whether it succeeds or fails, it lists each read that the flash completed, in order, with its true counts of failed checks and of ones.
-- **The memory.** A failure leaves the remembered thresholds as they were. A success changes only the one for similar ages, and the next recovery at such an age reads there first. That threshold is the one that failed the fewest checks, or lies between two neighboring reads on opposite sides of the estimated valley, neither of which was nonsense. Estimating the valley, and choosing the place between those reads, are only tested.
+- **Remembered thresholds.** A failure leaves them as they were. A success changes only the one for similar ages, and the next recovery at such an age reads there first.
+- **Which threshold is remembered.** It's that of the read which failed the fewest checks, or one between two neighboring reads on opposite sides of the valley. Neither of those two was nonsense. Finding the valley, and choosing the place between them, are only tested.
 - **No crash.** It ends and doesn't panic, as long as the same is true of your `Flash` provider, and memory doesn't run out.
 - **No overflow.** None of the one-byte sums in the confidences and the decoder wraps around.
 
 These hold for a rescue, over all of its runs, whenever pages are added and whatever the flash answers.
 - **Allowance.** A run never reads more than its allowance, and only reads less if no page is left waiting. Nothing but a run reads.
 - **Reads.** No page is read twice at one threshold or beyond its budget, and no unlisted page is read. A list is refused exactly when it repeats an address, and the refusal names one that it repeats.
-- **Adding pages.** A batch is refused exactly when it repeats an address or has one that's already listed. The refusal names such an address, and changes nothing. An accepted batch goes after every earlier page, in the order given, with the ages given, no reads and the whole budget. The earlier pages and the total stay as they were. Adding is given neither the flash nor the reader, so it can't read or change a threshold.
-- **Order.** Each read goes to a waiting page in the lowest round, the earliest in the list. A page's first read is where the remembered thresholds suggest at that moment.
-- **Data.** A page is handed over once, by the run in which it came back, and only from cells that passed the same two checks.
-- **The memory.** A page that comes back sets the threshold for similar ages at once, and no other read changes any.
-- **Progress.** The counts agree with the pages' states, and the total with the reads made. A page only looks blank if it has one reading, with at least 35,021 ones.
+- **Adding pages.** A batch is refused exactly when it repeats an address or has one that's already listed. The refusal names such an address, and changes nothing. An accepted batch goes after every earlier page, in the order given, with the ages given, no reads and the whole budget. The earlier pages and the total stay as they were. Adding reads nothing, and changes no remembered threshold.
+- **Order.** Each read goes to a waiting page in the lowest round, the earliest in the list.
+- **Data.** A page is handed over once, by the run in which it came back, and only from cells whose parity and checksum both passed. That doesn't show that the data is the page's latest: if you write a waiting page again between runs, its old data can be handed over (see REVIEWS.md).
+- **Remembered thresholds.** Only a page that comes back changes one, and only the one for similar ages. It sets that at once, and a page's first read is where they suggest at that moment. Those last two are proved for each read on its own. That a run keeps the new threshold, for its later pages and for you, is only tested.
+- **Counts.** The counts agree with the pages' states, and the total with the reads made. A page only looks blank if it has one reading, with at least 35,021 ones.
 - **No crash,** on the same terms as for `recover`.
+
+For a rescue, it's only tested that a readable page does come back, and that a page's readings and its reason for being lost are true.
 
 The claims are on `recover`, `Rescue` and their helpers, and in proved.stet. They take the standard library's own claims on trust, such as those about the CRC and sorting.
 
