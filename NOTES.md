@@ -1,7 +1,7 @@
 # Notes
 
 ## Open questions
-- **What should happen if a batch names a page that's already in the rescue?** The ticket doesn't say, and a directory could well name a page twice. Starting that page afresh would break rules 1 to 3. For now the whole batch is refused with `ListedTwice`, whatever that page's state or age, since the list would then have it twice. The other safe choice is to skip that page and add the rest, which would silently ignore its new age.
+None.
 
 ## Rules that must always hold
 1. My page is never read twice at the same threshold in one recovery, or in one rescue over all its runs.
@@ -30,7 +30,7 @@
 - The simulated card reports a fault for an address that was never written.
 
 ## Other rules of a rescue
-- A list or a batch that has an address twice is refused, whatever the ages. The address named is the first that's met for a second time. A batch with no such repeat is refused if any of its pages is already in the rescue, and the first of those is named.
+- A list or a batch that has an address twice is refused, whatever the ages. The address named is the first that's met for a second time. A batch with no such repeat is refused if any of its pages is already in the rescue, and the first of those is named. Skipping that page would hide a changed age.
 - A batch can be added before or between any runs, even when no page is waiting, and may be empty. It joins the end of the list in the order given, and counts in the progress at once.
 - An added page starts with no readings and the whole budget, so it's in the first round, or lost at once if the budget is 0.
 - Pages take turns in rounds of eight reads. Each read goes to a waiting page in the lowest round, the earliest in the list. Unspent allowance isn't carried over.
