@@ -348,3 +348,16 @@ test "with a budget of 0, an added page is lost before any run" {
   expect rescue.progress(1) == Progress { state: :lost(:budget_spent), readings: [] }
   expect rescue.counts() == Counts { waiting: 0, back: 0, lost: 2, looks_blank: 0 }
 }
+
+test "a page that's written again between two runs doesn't come back with its old data" {
+  new_photo = List.filled(data_bytes, u8(43))
+  var faded = card_of([:good], days: 3650, seed: 13)
+  var reader = Reader(usual_threshold), rescue = Rescue(first_pages(1, age_days: 3650), budget: 12)
+  with Flash = edit faded { expect rescue.run(edit reader, allowance: 3) == [] }
+
+  faded.write(0, encode(0, new_photo))
+  rescued = with Flash = edit faded { rescue.run(edit reader, allowance: 100) }
+  expect rescued.all(one => one.recovered.data == new_photo)
+  expect rescued.size == 1
+    or (rescue.state_of(0) == :lost(:budget_spent) and reader.memory == Memory(usual_threshold))
+}

@@ -1,0 +1,77 @@
+// Writes a waiting page again between two runs of a rescue, and checks what the second hands over.
+
+import cores
+import readlevels { Memory, Reader, data_bytes, encode }
+import readlevels/card { Card, usual_threshold }
+import readlevels/flash { Address, Cells, Flash, Threshold }
+import readlevels/rescue { Page, Rescue }
+
+const old_photo = List.filled(data_bytes, u8(42))
+const budget = 12
+
+// The page is `age_days` old at the first run, and `days_between` pass after it's written again.
+data Trial { seed: Int, age_days: u32, first_run: Size, days_between: u32 }
+
+// `new_photo` is none if the cells hold no data for this page.
+data Rewrite { cells: Cells, new_photo: List<u8>? }
+
+type Outcome = back_before_rewrite | right | wrong_data | broke_a_rule
+
+fn main() {
+  new_photo = List.filled(data_bytes, u8(43))
+  rewrite = Rewrite { cells: encode(0, new_photo), new_photo }
+  report("43s", cores.map(trials(seeds: 100, delays: [0, 1000]), trial => outcome(trial, rewrite)))
+}
+
+fn trials(seeds: Int, delays: [u32]) -> List<Trial> {
+  var all = List<Trial>()
+  for seed in 0..seeds {
+    for age_days in [u32(3650), 5110] {
+      for first_run in 1..=8 {
+        for days_between in delays { all.push(Trial { seed, age_days, first_run, days_between }) }
+      }
+    }
+  }
+
+  all
+}
+
+fn report(title: Str, outcomes: [Outcome]) {
+  rescues = outcomes.count(one => one is not :back_before_rewrite)
+  wrong = outcomes.count(one => one is :wrong_data)
+  broken = outcomes.count(one => one is :broke_a_rule)
+  Console.print("{title}: {rescues} rescues, {wrong} gave wrong data, {broken} broke another rule")
+}
+
+// A card that notes each threshold that it's asked for.
+type WatchedCard { source: Card, asked: List<Threshold> = [] }
+
+WatchedCard is Flash {
+  fn read(edit self, address: Address, threshold: Threshold, edit cells: Cells) -> Flash.read {
+    @asked.push(threshold)
+    with Flash = edit @source { Flash.read(address, threshold, edit cells) }
+  }
+}
+
+fn outcome(trial: Trial, rewrite: Rewrite) -> Outcome {
+  var watched = WatchedCard { source: Card(trial.seed) }, reader = Reader(usual_threshold)
+  watched.source.write(0, encode(0, old_photo))
+  watched.source.leave_in_drawer(trial.age_days)
+
+  var job = Rescue([Page { address: 0, age_days: trial.age_days }], budget) catch _ {
+    panic("the page is only listed once")
+  }
+
+  _ = with Flash = edit watched { job.run(edit reader, trial.first_run) }
+  if job.counts().waiting == 0 { return :back_before_rewrite }
+
+  watched.source.write(0, rewrite.cells)
+  watched.source.leave_in_drawer(trial.days_between)
+  rescued = with Flash = edit watched { job.run(edit reader, allowance: 100) }
+  if rescued.any(page => page.recovered.data != rewrite.new_photo) { return :wrong_data }
+
+  reads = watched.asked.size
+  is_within_limits = reads <= budget and Set.of(watched.asked).size == reads
+  is_fairly_lost = reads == budget and reader.memory == Memory(usual_threshold)
+  if is_within_limits and (rescued.size == 1 or is_fairly_lost) { :right } else { :broke_a_rule }
+}

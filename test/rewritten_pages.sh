@@ -1,0 +1,12 @@
+#!/bin/sh
+# Writes pages again in the middle of thousands of rescues, which mustn't hand over their old data.
+set -eu
+
+work=$(mktemp -d)
+trap 'rm -rf "$work"' EXIT
+
+stet build test/programs/rewritten_pages.stet -o "$work/rewritten_pages"
+"$work/rewritten_pages" > "$work/printed"
+diff - "$work/printed" <<END
+43s: 1598 rescues, 0 gave wrong data, 0 broke another rule
+END
