@@ -7,6 +7,7 @@
 pub module
 
 import ./code/decoder { Confidences, Decoder }
+import ./code/evidence
 import ./code/exact
 import ./code/flipper
 import ./code/matrix
@@ -89,9 +90,12 @@ pub fn Reader.recover(edit self, address: Address, age_days: u32, budget: Size) 
   claim if succeeds { are_the_reads(result.readings) }
   claim if fails failure { are_the_reads(failure.readings) }
 
-  // What it returns came from cells whose parity and checksum both passed.
+  // What it returns came from cells whose parity and checksum both passed, and which its latest
+  // read bears out.
   claim if succeeds {
-    last page.verified_data(address) returned some(verified) and verified == result.data
+    last page.verified_data(address, cells) returned some(verified)
+      and verified == result.data
+      and is_borne_out(address, cells)
   }
 
   // A read that needs no repair is never refused.
@@ -138,6 +142,11 @@ pub fn Reader.recover(edit self, address: Address, age_days: u32, budget: Size) 
 
     if @advance(edit recovery) is some(recovered) { return recovered }
   }
+}
+
+// Whether a page's latest read was completed, and bears these cells out.
+internal spec fn is_borne_out(address: Address, cells: Cells) -> Bool {
+  last Flash.read(address, _, sensed) returned :done and evidence.bears_out(sensed, cells)
 }
 
 // Whether there's one reading for each read that wasn't a fault, in order, and each is of the cells

@@ -11,7 +11,7 @@ part proofs/rescue
 import ./code/matrix
 import ./code/page { verified_data }
 import ./flash { Address, Flash, Threshold }
-import ./readlevels { Memory, Reader, Reading, Reason, Recovered, Recovery }
+import ./readlevels { Memory, Reader, Reading, Reason, Recovered, Recovery, is_borne_out }
 import ./search/memory { are_similar }
 import ./search/steering
 
@@ -288,10 +288,11 @@ spec fn Rescue.hands_over(self, rescued: [Rescued], earlier: Rescue) -> Bool {
   }
 }
 
-// Whether a page's data came from cells whose parity and checksum both passed, for its address.
+// Whether a page's data came from cells whose parity and checksum both passed, for its address,
+// and which its latest read bears out.
 spec fn is_verified(page: Rescued) -> Bool {
-  any verified_data(address, _) returned verified {
-    address == page.address and verified == page.recovered.data
+  any verified_data(address, cells) returned verified {
+    address == page.address and verified == page.recovered.data and is_borne_out(address, cells)
   }
 }
 

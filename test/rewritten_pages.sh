@@ -9,4 +9,12 @@ stet build test/programs/rewritten_pages.stet -o "$work/rewritten_pages"
 "$work/rewritten_pages" > "$work/printed"
 diff - "$work/printed" <<END
 43s: 1598 rescues, 0 gave wrong data, 0 broke another rule
+one_bit: 444 rescues, 0 gave wrong data, 0 broke another rule
+one_byte: 444 rescues, 0 gave wrong data, 0 broke another rule
+new_ending: 444 rescues, 0 gave wrong data, 0 broke another rule
+all_random: 444 rescues, 0 gave wrong data, 0 broke another rule
+cut_short: 444 rescues, 0 gave wrong data, 0 broke another rule
+misplaced: 444 rescues, 0 gave wrong data, 0 broke another rule
+erased: 444 rescues, 0 gave wrong data, 0 broke another rule
+charged: 444 rescues, 0 gave wrong data, 0 broke another rule
 END

@@ -1,6 +1,7 @@
 // Writes a waiting page again between two runs of a rescue, and checks what the second hands over.
 
 import cores
+import random
 import readlevels { Memory, Reader, data_bytes, encode }
 import readlevels/card { Card, usual_threshold }
 import readlevels/flash { Address, Cells, Flash, Threshold }
@@ -18,10 +19,40 @@ data Rewrite { cells: Cells, new_photo: List<u8>? }
 type Outcome = back_before_rewrite | right | wrong_data | broke_a_rule
 
 fn main() {
-  new_photo = List.filled(data_bytes, u8(43))
-  rewrite = Rewrite { cells: encode(0, new_photo), new_photo }
-  report("43s", cores.map(trials(seeds: 100, delays: [0, 1000]), trial => outcome(trial, rewrite)))
+  all_new = rewrite_as(List.filled(data_bytes, u8(43)))
+  report("43s", cores.map(trials(seeds: 100, delays: [0, 1000]), trial => outcome(trial, all_new)))
+
+  // After the longest delay, the new cells have faded about as far as the old ones had.
+  for kind in Kind.all {
+    outcomes = cores.map(trials(seeds: 20, delays: [0, 1000, 4000]), trial => {
+      outcome(trial, drawn_rewrite(kind, seed: trial.seed * 8 + trial.first_run))
+    })
+
+    report(kind.name, outcomes)
+  }
 }
+
+type Kind = one_bit | one_byte | new_ending | all_random | cut_short | misplaced | erased | charged
+
+fn drawn_rewrite(kind: Kind, seed: Int) -> Rewrite {
+  var rng = random.new(seed), photo = old_photo
+  at = rng.below(data_bytes)
+  match kind {
+    :one_bit => photo[at] ^= u8(1) << rng.below(8)
+    :one_byte | :cut_short => photo[at] ^= u8(rng.between(1, 255))
+    :new_ending => photo[at..].fill(0)
+    :all_random => photo = rng.bytes(data_bytes)
+    :misplaced => return Rewrite { cells: encode(1, photo), new_photo: none }
+    :erased => return Rewrite { cells: [0xff; 4608], new_photo: none }
+    :charged => return Rewrite { cells: [0; 4608], new_photo: none }
+  }
+
+  var rewrite = rewrite_as(photo)
+  if kind is :cut_short { rewrite.cells[rng.between(4000, 4607)..].fill(0xff) }
+  rewrite
+}
+
+fn rewrite_as(new_photo: List<u8>) -> Rewrite { Rewrite { cells: encode(0, new_photo), new_photo } }
 
 fn trials(seeds: Int, delays: [u32]) -> List<Trial> {
   var all = List<Trial>()
