@@ -6,11 +6,11 @@ None.
 ## Rules that must always hold
 1. My page is never read twice at the same threshold in one recovery, or in one rescue over all its runs.
 2. Neither reads my page more often than its budget allows, or reads a page that I didn't ask for.
-3. Data is handed to me as good only when its parity and its checksum both pass. A rescue hands each page over once.
+3. Data is handed to me as good only when its parity and its checksum both pass, and its page's latest read bears it out. README.md says what that means. A rescue hands each page over once.
 4. Only a page that comes back alters the remembered thresholds.
-5. A faded page that still has a clear valley comes back exactly as I wrote it. README.md says how many wrong cells that allows. If a rescue sets it aside as looking blank, that's once I ask to try it.
+5. A faded page that still has a clear valley comes back exactly as I wrote it. README.md says how many wrong cells that allows. If a rescue sets it aside as looking blank, that's once I ask to try it. If I write it again while it's waiting, it may be lost.
 6. Once a page has come back, others of a similar age start from its best threshold.
-7. A run never reads more than its allowance. How I split my reads among runs makes no difference to the reads made, the pages returned or the thresholds remembered.
+7. A run never reads more than its allowance. On a card that I leave alone, how I split my reads among runs makes no difference to the reads made, the pages returned or the thresholds remembered.
 8. Adding pages to a rescue reads nothing, and leaves the remembered thresholds alone.
 9. A refused batch changes nothing: none of its pages is added.
 

@@ -144,6 +144,18 @@ An added page starts out waiting, with no readings and the rescue's whole budget
 
 A batch is refused whole if it has an address twice, or a page that's already in the rescue, even one that's back or lost. The failure names that address, and the rescue carries on as it was. An empty batch is accepted. To try a lost page again, start a new rescue.
 
+## Pages that are written again
+A repair draws on all of a page's reads, and you may have written the page again since the earlier ones. So a recovery or a rescue only hands data over if the page's latest read **bears it out**.
+
+That read is compared with the repaired cells twice: over the data and checksum, and over the parity. In each, it has to show at least 64 ones, of which at least seven in eight match, or else at least 64 zeros, of which as many match. Either will do, since a threshold that's far off misreads only one kind. A read that's all ones, all zeros or noise bears nothing out. Nor does a read of other data, since changing even one byte changes about half of the parity, and never less than 32% of it.
+
+If the read doesn't bear the data out, the page carries on as one that isn't repaired yet. Its earlier reads still count against its budget, aren't repeated, and still go into its repairs. So a page that you wrote again comes back with its new data or is lost. If it's lost, recover it afresh.
+
+These rewrites can still go unnoticed, and leave you with the old data:
+- One that's made after the read which brought the page back.
+- One that leaves about seven in eight of the stored cells as they were, in the data and in the parity alike. That looks just like damage. It takes new data that was chosen to keep the parity, or changing cells without `encode`.
+- Any other, if the read matches the old parity by luck. That's very unlikely, but it's likeliest when the read has barely 64 cells to go by.
+
 ## How well it does
 bench/main.stet recovers 4,096 simulated pages at each age with a budget of 12, 64 times over, which makes 1 GiB. An argument changes the 64. These times are for one core with AVX-512, and leave out the reads themselves.
 
@@ -160,7 +172,7 @@ One read is enough while up to about 0.8% of its bits are wrong. Several reach a
 ## What's proved
 These hold for each call of `recover`, whatever the flash answers.
 - **Reads.** It reads only the page that was asked for, never twice at one threshold, no more often than the budget allows, and not again after a fault.
-- **Data.** It returns data only from cells that fail no parity check and match their checksum. Both are checked on every call, and the proof is that the checks are right and that nothing gets around them. The data is what `encode` was given, if the cells' first 4,096 bytes were restored exactly. That wrong cells don't pass both checks by chance is very likely, and can't be proved.
+- **Data.** It returns data only from cells that fail no parity check and match their checksum, and which the latest read bears out. All three are checked on every call. The proof is that nothing gets around those checks, and that the first two are right. That the third counts as described above is only tested. The data is what `encode` was given, if the cells' first 4,096 bytes were restored exactly. That wrong cells don't pass both checks by chance is very likely, and can't be proved.
 - **Giving up.** It only says that the budget is spent if it is, and that every threshold was tried if all 256 were. It reports a fault exactly when the flash did. It never gives up on a read whose parity and checksum already pass.
 - **Readings.** Whether it succeeds or fails, it lists each read that the flash completed, in order, with its true counts of failed checks and of ones.
 - **Remembered thresholds.** A failure leaves them as they were. A success changes only the one for similar ages, and the next recovery at such an age reads there first.
@@ -173,7 +185,7 @@ These hold for a rescue, over all of its runs, whenever pages are added and what
 - **Reads.** No page is read twice at one threshold or beyond its budget, and no unlisted page is read. A list is refused exactly when it repeats an address, and the refusal names one that it repeats.
 - **Adding pages.** A batch is refused exactly when it repeats an address or has one that's already listed. The refusal names such an address, and changes nothing. An accepted batch goes after every earlier page, in the order given, with the ages given, no reads and the whole budget. The earlier pages and the total stay as they were. Adding reads nothing, and changes no remembered threshold.
 - **Order.** Each read goes to a waiting page in the lowest round, the earliest in the list.
-- **Data.** A page is handed over once, by the run in which it came back, and only from cells whose parity and checksum both passed. That doesn't show that the data is the page's latest: if you write a waiting page again between runs, its old data can be handed over (see REVIEWS.md).
+- **Data.** A page is handed over once, by the run in which it came back, and only from cells whose parity and checksum both passed, and which that page's latest read bears out. Those are the same checks as for `recover`.
 - **Remembered thresholds.** Only a page that comes back changes one, and only the one for similar ages. It sets that at once, and a page's first read is where they suggest at that moment. Those last two are proved for each read on its own. That a run keeps the new threshold, for its later pages and for you, is only tested.
 - **Counts.** The counts agree with the pages' states, and the total with the reads made. A page only looks blank if it has one reading, with at least 35,021 ones.
 - **No crash,** on the same terms as for `recover`.
@@ -184,7 +196,7 @@ The claims are on `recover`, `Rescue` and their helpers, and in proved.stet. The
 
 ## What's only tested
 - That faded pages come back intact, in few reads, and that the remembered threshold is near the valley's real bottom. That's tried on simulated chips with valleys of many places and shapes, and with stuck cells, but never on a real one.
-- That a page which was written again comes back with its new data. Its old cells would pass both checks too.
+- That a page which was written again comes back with its new data in a new recovery, and doesn't give its old data in a rescue that's under way. test/rewritten_pages.sh tries about 5,000 such rescues.
 - How many pages of a whole card come back, and in how many reads, when they fade at different paces. test/whole_card.sh checks those two columns of the table above, but not the times.
 - That the parity which `encode` writes passes every check, and that the checks cover each cell and share few cells.
 - That the vectorized decoder agrees with a plain version that takes a cell at a time, and that each confidence is about right.

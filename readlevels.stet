@@ -223,6 +223,7 @@ internal fn Reader.advance(edit self, edit recovery: Recovery) -> Recovered? use
   estimate = valley.estimate(recovery.readings)
   if estimate is some(found)
       and @repair(found, recovery.readings, search.snapshots) is some(cells)
+      and evidence.bears_out(search.snapshots[latest], cells)
       and page.verified_data(recovery.address, cells) is some(data) {
     best = steering.best_threshold(recovery.readings, found)
     @memory.remember(recovery.age_days, best)

@@ -229,7 +229,7 @@ pub fn Rescue.run(edit self, edit reader: Reader, allowance: Size) -> List<Rescu
     invariant @accounts_for_reads(old self)
     invariant @has_list_of(old self)
     invariant @hands_over(rescued, old self)
-    invariant every page in rescued { is_verified(page) }
+    invariant every page in rescued { @is_back(page.address) and is_verified(page) }
     invariant @learns_only_from(rescued, old reader.memory, reader.memory)
     invariant if rescued.is_empty() { identical(reader.memory, old reader.memory) }
 
@@ -340,6 +340,11 @@ fn Rescue.read_next(edit self, edit reader: Reader) -> Rescued? uses Flash {
   claim every address: Address {
     @entries.get(address)?.position == (old @entries).get(address)?.position
       and @entries.get(address)?.recovery.age_days == (old @entries).get(address)?.recovery.age_days
+  }
+
+  // A page that's back isn't read again, so the read that bore it out stays its latest.
+  claim every address: Address {
+    not (old self).is_back(address) or Flash.read(address) never called
   }
 
   claim if result is some(page) { is_verified(page) }
