@@ -8,6 +8,7 @@ trap 'rm -rf "$work"' EXIT
 stet build test/programs/faded_cards.stet -o "$work/faded_cards"
 "$work/faded_cards" > "$work/printed"
 diff - "$work/printed" <<END
+ten years old: 200 intact, in at most 3 reads a page: true
 mostly erased, one at a time: 1852 reads
 mostly erased, rescued: 202 reads, 50 back, 150 blank
 very old, one at a time: 104 back in 1000 reads

@@ -9,10 +9,23 @@ import readlevels/rescue { Page, Rescue }
 const photo = List.filled(data_bytes, u8(42))
 
 fn main() {
+  ten_years_old()
   mostly_erased()
   very_old()
   added_before_any_run()
   without_noise()
+}
+
+fn ten_years_old() {
+  var faded = card_of(good: 200, erased: 0, days: 3650), reader = Reader(usual_threshold)
+  var intact = 0, reads = 0
+  for address in u64(0)..200 {
+    recovered = with Flash = edit faded { reader.recover(address, age_days: 3650, budget: 12) }
+    intact += Int(recovered.data == photo)
+    reads += recovered.readings.size
+  }
+
+  Console.print("ten years old: {intact} intact, in at most 3 reads a page: {reads <= 600}")
 }
 
 fn mostly_erased() {
