@@ -12,6 +12,7 @@ import ./code/exact
 import ./code/flipper
 import ./code/matrix
 import ./code/page
+import ./code/parity
 import ./flash { Address, Cells, Flash, Threshold }
 import ./search/confidence
 import ./search/memory { are_similar }
@@ -222,7 +223,7 @@ internal fn Reader.advance(edit self, edit recovery: Recovery) -> Recovered? use
   recovery.readings.push(Reading(threshold, search.snapshots[latest]))
   estimate = valley.estimate(recovery.readings)
   if estimate is some(found)
-      and @repair(found, recovery.readings, search.snapshots) is some(cells)
+      and @repair(recovery.address, found, recovery.readings, search.snapshots) is some(cells)
       and evidence.bears_out(search.snapshots[latest], cells)
       and page.verified_data(recovery.address, cells) is some(data) {
     best = steering.best_threshold(recovery.readings, found)
@@ -245,8 +246,18 @@ internal fn Reader.advance(edit self, edit recovery: Recovery) -> Recovered? use
 const reads_before_revising = 4
 const max_revisions = 3
 
+// A decoder that stalls with no more failed checks than this has usually been misled by the parity.
+// A page that's simply too faded leaves more.
+const few_failures = 400
+
 // Returns cells that pass every parity check, if the reads so far are enough to find some.
-fn Reader.repair(edit self, found: Valley, readings: [Reading], snapshots: [Cells]) -> Cells? {
+fn Reader.repair(
+  edit self,
+  address: Address,
+  found: Valley,
+  readings: [Reading],
+  snapshots: [Cells],
+) -> Cells? {
   require not readings.is_empty(), snapshots.size == readings.size
 
   claim if readings[readings.size - 1].failed_checks == 0 { result == snapshots[readings.size - 1] }
@@ -262,14 +273,28 @@ fn Reader.repair(edit self, found: Valley, readings: [Reading], snapshots: [Cell
     return cells
   }
 
+  if page.with_fresh_parity(address, snapshots[latest]) is some(cells) { return cells }
+
   confidence.combine(found, readings, snapshots, edit @confidences.value)
-  if @decoder.repair(@confidences.value) is some(cells) { return cells }
-  if readings.size < reads_before_revising { return none }
+  if @decode_and_revise(address, readings.size) is some(cells) { return cells }
+
+  if parity.failed_checks(@decoder.last_guess()) > few_failures { return none }
+  confidence.doubt_parity(edit @confidences.value)
+  @decode(address)
+}
+
+fn Reader.decode_and_revise(edit self, address: Address, reads: Size) -> Cells? {
+  if @decode(address) is some(cells) { return cells }
+  if reads < reads_before_revising { return none }
 
   for _ in 0..max_revisions {
     confidence.revise(@decoder.last_guess(), edit @confidences.value)
-    if @decoder.repair(@confidences.value) is some(cells) { return cells }
+    if @decode(address) is some(cells) { return cells }
   }
 
   none
+}
+
+fn Reader.decode(edit self, address: Address) -> Cells? {
+  @decoder.repair(@confidences.value) else page.with_fresh_parity(address, @decoder.last_guess())
 }

@@ -36,6 +36,18 @@ pub fn verified_data(address: Address, cells: Cells) -> List<u8>? {
   data
 }
 
+// Returns these cells with their parity worked out afresh, or none unless their checksum passes.
+//
+// Wrong cells in the parity staircase can hide each other from any decoder, but they needn't be
+// found once the payload is right.
+pub fn with_fresh_parity(address: Address, cells: Cells) -> Cells? {
+  if cells.load_le64(data_bytes) != checksum(address, cells) { return none }
+
+  var mended = cells
+  parity.fill(edit mended)
+  mended
+}
+
 // Cells that begin as `encode` made them give the data that it was given, and never any other.
 pub proof fn gives_what_was_encoded(address: Address, data: [u8], cells: Cells) {
   require data.size == 4096, cells[..4096] == encode(address, data)[..4096]

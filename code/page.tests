@@ -30,6 +30,17 @@ test "a page whose parity passes is refused if its checksum doesn't" {
   expect verified_data(7, cells) is none
 }
 
+test "any parity is put right if the checksum passes, and none if it doesn't" (seed: Int) {
+  written = encode(7, random_data(seed))
+  var cells = plain.random_cells(seed)
+  cells[..4104].copy_from(written[..4104])
+  expect with_fresh_parity(7, cells) == written
+  expect with_fresh_parity(8, cells) is none
+
+  plain.flip(edit cells, each(0, 4104 * 8 - 1))
+  expect with_fresh_parity(7, cells) is none
+}
+
 test "uniform data charges about half of the cells" {
   cells = encode(each(u64(0), 1), List.filled(data_bytes, each(u8(0), 0xff)))
   expect (cells.sum(byte => byte.count_ones()) - 18_432).abs() < 400

@@ -6,7 +6,7 @@
 
 import ../code/decoder { Confidences, Lanes, are_within, max_confidence }
 import ../code/exact
-import ../code/matrix { Cells, cell_count, word_count }
+import ../code/matrix { Cells, cell_count, payload_words, word_count }
 import ./reading { Reading }
 import ./valley { Valley }
 
@@ -69,6 +69,17 @@ pub fn revise(guess: Cells, edit confidences: Confidences) {
     for k in 0..64 {
       confidences[word][k] = revised[Int(confidences[word][k]) + 128]
     }
+  }
+}
+
+// Weakens the parity, so that the payload's cells outweigh a run of wrong ones there.
+pub fn doubt_parity(edit confidences: Confidences) {
+  claim if are_within(old confidences, -max_confidence, max_confidence) {
+    are_within(confidences, -max_confidence, max_confidence)
+  }
+
+  for word in payload_words..word_count {
+    for k in 0..64 { confidences[word][k] /= 3 }
   }
 }
 
