@@ -13,6 +13,7 @@ import ./code/flipper
 import ./code/matrix
 import ./code/page
 import ./code/parity
+import ./code/stuck
 import ./flash { Address, Cells, Flash, Threshold }
 import ./search/confidence
 import ./search/memory { are_similar }
@@ -278,9 +279,17 @@ fn Reader.repair(
   confidence.combine(found, readings, snapshots, edit @confidences.value)
   if @decode_and_revise(address, readings.size) is some(cells) { return cells }
 
-  if parity.failed_checks(@decoder.last_guess()) > few_failures { return none }
-  confidence.doubt_parity(edit @confidences.value)
-  @decode(address)
+  if parity.failed_checks(@decoder.last_guess()) <= few_failures {
+    confidence.doubt_parity(edit @confidences.value)
+    if @decode(address) is some(cells) { return cells }
+  }
+
+  // This comes last, since data that happens to undo the scrambling looks stuck too.
+  best = readings.find_min_by(taken => taken.failed_checks) else never
+  suspects = try stuck.suspects(snapshots[best])
+  confidence.combine(found, readings, snapshots, edit @confidences.value)
+  confidence.ignore(suspects, edit @confidences.value)
+  @decode_and_revise(address, readings.size)
 }
 
 fn Reader.decode_and_revise(edit self, address: Address, reads: Size) -> Cells? {

@@ -7,6 +7,7 @@
 import ../code/decoder { Confidences, Lanes, are_within, max_confidence }
 import ../code/exact
 import ../code/matrix { Cells, cell_count, payload_words, word_count }
+import ../code/stuck { Mask }
 import ./reading { Reading }
 import ./valley { Valley }
 
@@ -80,6 +81,19 @@ pub fn doubt_parity(edit confidences: Confidences) {
 
   for word in payload_words..word_count {
     for k in 0..64 { confidences[word][k] /= 3 }
+  }
+}
+
+// Takes away all confidence in these cells, so that their checks alone decide them.
+pub simd fn ignore(mask: Mask, edit confidences: Confidences) {
+  claim if are_within(old confidences, -max_confidence, max_confidence) {
+    are_within(confidences, -max_confidence, max_confidence)
+  }
+
+  for word in 0..word_count {
+    for k in 0..64 {
+      if ((mask[word] >> k) & 1) == 1 { confidences[word][k] = 0 }
+    }
   }
 }
 
