@@ -14,6 +14,7 @@ import ./code/matrix
 import ./code/page
 import ./code/parity
 import ./code/stuck
+import ./code/tracer
 import ./flash { Address, Cells, Flash, Threshold }
 import ./search/confidence
 import ./search/memory { are_similar }
@@ -248,8 +249,8 @@ const reads_before_revising = 4
 const max_revisions = 3
 
 // A decoder that stalls with no more failed checks than this has usually been misled by the parity.
-// A page that's simply too faded leaves more.
-const few_failures = 400
+// A page that's simply too faded leaves more, so a higher limit would slow those down.
+const few_failures = 320
 
 // Returns cells that pass every parity check, if the reads so far are enough to find some.
 fn Reader.repair(
@@ -274,7 +275,7 @@ fn Reader.repair(
     return cells
   }
 
-  if page.with_fresh_parity(address, snapshots[latest]) is some(cells) { return cells }
+  if finish(address, snapshots[latest]) is some(cells) { return cells }
 
   confidence.combine(found, readings, snapshots, edit @confidences.value)
   if @decode_and_revise(address, readings.size) is some(cells) { return cells }
@@ -305,5 +306,10 @@ fn Reader.decode_and_revise(edit self, address: Address, reads: Size) -> Cells? 
 }
 
 fn Reader.decode(edit self, address: Address) -> Cells? {
-  @decoder.repair(@confidences.value) else page.with_fresh_parity(address, @decoder.last_guess())
+  @decoder.repair(@confidences.value) else finish(address, @decoder.last_guess())
+}
+
+// Repairs cells that are nearly right, in the ways that the decoders get stuck on.
+fn finish(address: Address, cells: Cells) -> Cells? {
+  page.with_fresh_parity(address, cells) else tracer.repair(cells)
 }

@@ -1,22 +1,17 @@
 // A shortcut for lightly faded pages, which flips each cell that nearly all of its checks blame. It
 // needs no confidences, and takes a fraction of the decoder's time.
 
-import ./matrix { Cells, Membership, group_count, groups, words }
-import ./parity
+import ./matrix { Cells, Membership, words }
+import ./parity { Failures }
 
 // Beyond this many failed checks, it gets stuck too often to be worth trying.
 pub const most_failures = 400
 
 const max_rounds = 6
 
-// A bit for each check, which is set if it fails.
-type Failures = [u64; group_count]
-
 // Returns cells that pass every check, or none if it gets stuck.
 pub simd fn repair(sensed: Cells) -> Cells? {
-  var cells = sensed, failures: Failures = [0; group_count]
-  for group, links in groups { failures[group] = parity.failures(cells, links) }
-
+  var cells = sensed, failures = parity.all_failures(sensed)
   for round in 0..max_rounds {
     for word, memberships in words {
       // At first so many checks fail that right cells often fail three of their four, or both of

@@ -20,7 +20,7 @@ pub const check_count = group_count * 64
 // half.
 pub const odd_checks: u64 = 0xaaaa_aaaa_aaaa_aaaa
 
-const checks_per_payload_cell = 4
+pub const checks_per_payload_cell = 4
 
 // One bit for each cell of a page, starting from the low bit of the first byte.
 pub type Cells = [u8; page_bytes]

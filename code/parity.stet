@@ -2,6 +2,9 @@
 
 import ./matrix { Cells, Link, group_count, groups, is_one, odd_checks, payload_words }
 
+// A bit for each check, which is set if it fails.
+pub type Failures = [u64; group_count]
+
 // Check k of a group needs an odd number of ones if k is odd, and otherwise an even number.
 pub spec fn check_fails(cells: Cells, links: [Link], k: Int) -> Bool {
   links.count(link => is_one(cells, link.word, (k + link.turn) % 64)) % 2 != k % 2
@@ -52,6 +55,12 @@ pub fn fill(edit cells: Cells) {
   for step in 1..group_count {
     cells.store_le64(start + step * 8, failures(cells, groups[step - 1]))
   }
+}
+
+pub inline fn all_failures(cells: Cells) -> Failures {
+  var all: Failures = [0; group_count]
+  for group, links in groups { all[group] = failures(cells, links) }
+  all
 }
 
 // Returns a bit for each of a group's checks, which is set if it fails.
