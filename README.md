@@ -167,7 +167,13 @@ bench/main.stet recovers 4,096 simulated pages at each age with a budget of 12, 
 | 5 years | 0 | 1.16 | 99 µs |
 | 10 years | 2 | 2.79 | 376 µs |
 
-One read is enough while up to about 0.8% of its bits are wrong. Several reach about 1.9% at the best threshold. That falls to about 1.5% if one level is three times as wide as the other, and to about 1% if it's eight times as wide, or if the wrong cells are stuck at every threshold. A valley at the very end of the chip's range can only be read from one side, and then reaches little more than one read does.
+Several reads reach about 1.9% of cells wrong at the best threshold. That falls to about 1.5% if one level is three times as wide as the other, and to about 1% if it's eight times as wide. A valley at the very end of the chip's range can only be read from one side, and then reaches little more than one read does.
+
+| Age in days | Budget | Scattered bad cells |
+|-:|-:|-:|
+| 0 | 1 | 295 (0.8%) |
+| 0 | 12 | 369 (1%) |
+| 3,650 | 12 | 100 (0.27%) |
 
 ## What's proved
 These hold for each call of `recover`, whatever the flash answers.
