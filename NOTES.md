@@ -8,7 +8,7 @@ None.
 2. Neither reads my page more often than its budget allows, or reads a page that I didn't ask for.
 3. Data is handed to me as good only when its parity and its checksum both pass, and its page's latest read bears it out. README.md says what that means. A rescue hands each page over once.
 4. Only a page that comes back alters the remembered thresholds.
-5. A faded page that still has a clear valley comes back exactly as I wrote it. README.md says how many wrong cells that allows. If a rescue sets it aside as looking blank, that's once I ask to try it. If I write it again while it's waiting, it may be lost.
+5. A faded page that still has a clear valley comes back exactly as I wrote it. README.md says how many wrong cells that allows, and in what patterns. If a rescue sets it aside as looking blank, that's once I ask to try it. If I write it again while it's waiting, it may be lost.
 6. Once a page has come back, others of a similar age start from its best threshold.
 7. A run never reads more than its allowance. On a card that I leave alone, how I split my reads among runs makes no difference to the reads made, the pages returned or the thresholds remembered.
 8. Adding pages to a rescue reads nothing, and leaves the remembered thresholds alone.
@@ -24,6 +24,7 @@ None.
 - A page that was encoded for another address fails like a hopeless one, after its whole budget. So does an erased page, unless a rescue sets it aside.
 - A new recovery or rescue of a page starts afresh, with a new budget, and may repeat an earlier one's thresholds.
 - A page that's repaired isn't read again to find a better threshold.
+- A reading counts the failed checks and the ones of the cells as they were read, before any repair.
 - A cell holds one bit.
 - The caller gives a page's age, in days. A wrong age can cost reads, but can't make the data wrong.
 - A chip has to report a bad read as a fault. One that answers `done` with the wrong cells can cost reads or lose the page, but can't make the data wrong.

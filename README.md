@@ -1,5 +1,5 @@
 # readlevels
-A Stet package that rescues faded flash pages. It rereads a page at different thresholds, and judges each by how many sparse parity checks fail, without knowing the data. It narrows in on the valley between the charge levels, combines the reads into a confidence for each bit, and repairs the weakest. If repairs keep failing, it revises those confidences by what each attempt found. It then remembers the threshold for other pages of a similar age.
+A Stet package that rescues faded flash pages. It rereads a page at different thresholds, and judges each by how many sparse parity checks fail, without knowing the data. It narrows in on the valley between the charge levels, combines the reads into a confidence for each bit, and repairs the weakest. If repairs keep failing, it revises those confidences by what each attempt found, and sets aside cells that look stuck. It then remembers the threshold for other pages of a similar age.
 
 ## Using it
 Add the package with `stet add PATH/TO/THIS/FOLDER local/readlevels`.
@@ -41,7 +41,7 @@ intact: true, reads: 1
 
 demo/main.stet reads a card back over twenty years, and charts one rescue. To build and run it: `stet build demo/main.stet -o tmp/demo && tmp/demo`.
 
-code/ has the page format and the decoders, and search/ has the valley, the steering, the confidences and the memory.
+code/ has the page format, the decoders and the tests of a read for stuck cells and for bearing data out, and search/ has the valley, the steering, the confidences and the memory.
 
 ## Rescuing a whole card
 A `Rescue` shares your reads among many pages, and can stop and carry on. Pages take turns in rounds of eight reads, so that hopeless ones don't eat the reads that easier ones need.
@@ -167,18 +167,38 @@ bench/main.stet recovers 4,096 simulated pages at each age with a budget of 12, 
 | 5 years | 0 | 1.16 | 99 µs |
 | 10 years | 2 | 2.79 | 376 µs |
 
-Several reads reach about 1.9% of cells wrong at the best threshold. That falls to about 1.5% if one level is three times as wide as the other, and to about 1% if it's eight times as wide. A valley at the very end of the chip's range can only be read from one side, and then reaches little more than one read does.
+With fading alone, twelve reads reach about 1.9% of cells wrong at the best threshold. That falls to about 1.4% if one level is three times as wide as the other, and to about 1% if it's eight times as wide. A valley at the very end of the chip's range can only be read from one side, and then reaches little more than one read does.
+
+## Bad cells
+**Scattered ones.** A bad cell is one that's stuck at the wrong value, or was written wrong. These cost more than faded ones, since no threshold shows them to be weak. At these limits, the simulated card loses at most one page in 100. The first row is what one read repairs, the second is for stuck cells alone, and the rest are for fading and bad cells together.
 
 | Age in days | Budget | Scattered bad cells |
 |-:|-:|-:|
-| 0 | 1 | 295 (0.8%) |
-| 0 | 12 | 369 (1%) |
-| 3,650 | 12 | 100 (0.27%) |
+| 0 | 1 | 250 (0.68%) |
+| 0 | 12 | 300 (0.81%) |
+| 365 | 12 | 270 (0.73%) |
+| 1,825 | 12 | 140 (0.38%) |
+| 3,650 | 12 | 15 (0.04%) |
+
+Losses rise quickly beyond them. One read loses 5% of pages at 295 cells, and twelve lose up to 15% of new pages at 320, and over a third of ten-year-old ones at 100.
+
+**Patterns.** A new page takes one read with any one of these, wherever it lies:
+- Any four wrong cells.
+- One bit that's stuck at 0 or 1 in every eighth byte, as on a broken bus line.
+- A run of up to 64 stuck bytes, as after a write that was cut short.
+
+A five-year-old page still comes back with such a bit, or with a run that's stuck at one value. At ten years, about one in twenty is lost.
+
+These are beyond what's promised, and can lose a page:
+- More than four wrong cells that are placed so as to hide each other. That's very rare by chance.
+- A longer run, or one in which nearly every cell is wrong. About half of a stuck run's cells happen to be right.
+- A run of differing bytes on a faded page. At five years, 48 to 64 of them lose a few pages in 100.
+- Stuck cells in data that happens to undo the scrambling. They're spotted by their pattern, which such data hides.
 
 ## What's proved
 These hold for each call of `recover`, whatever the flash answers.
 - **Reads.** It reads only the page that was asked for, never twice at one threshold, no more often than the budget allows, and not again after a fault.
-- **Data.** It returns data only from cells that fail no parity check and match their checksum, and which the latest read bears out. All three are checked on every call. The proof is that nothing gets around those checks, and that the first two are right. That the third counts as described above is only tested. The data is what `encode` was given, if the cells' first 4,096 bytes were restored exactly. That wrong cells don't pass both checks by chance is very likely, and can't be proved.
+- **Data.** It returns data only from cells that fail no parity check and match their checksum, and which the latest read bears out. Those are the repaired cells, whose parity may have been worked out afresh from data that matched its checksum. All three things are checked on every call. The proof is that nothing gets around those checks, and that the first two are right. That the third counts as described above is only tested. The data is what `encode` was given, if the cells' first 4,096 bytes were restored exactly. That wrong cells don't pass both checks by chance is very likely, and can't be proved.
 - **Giving up.** It only says that the budget is spent if it is, and that every threshold was tried if all 256 were. It reports a fault exactly when the flash did. It never gives up on a read whose parity and checksum already pass.
 - **Readings.** Whether it succeeds or fails, it lists each read that the flash completed, in order, with its true counts of failed checks and of ones.
 - **Remembered thresholds.** A failure leaves them as they were. A success changes only the one for similar ages, and the next recovery at such an age reads there first.
@@ -204,6 +224,7 @@ The claims are on `recover`, `Rescue` and their helpers, and in proved.stet. The
 - That faded pages come back intact, in few reads, and that the remembered threshold is near the valley's real bottom. That's tried on simulated chips with valleys of many places and shapes, and with stuck cells, but never on a real one.
 - That a page which was written again comes back with its new data in a new recovery, and doesn't give its old data in a rescue that's under way. test/rewritten_pages.sh tries about 5,000 such rescues.
 - How many pages of a whole card come back, and in how many reads, when they fade at different paces. test/whole_card.sh checks those two columns of the table above, but not the times.
+- The limits for bad cells. test/bad_cells.sh reads the table above and tries 2,000 pages at each row, and test/damaged_pages.sh tries each pattern all over a page. The figures for losses beyond those, and for levels of different widths, were only measured by hand.
 - That the parity which `encode` writes passes every check, and that the checks cover each cell and share few cells.
 - That the vectorized decoder agrees with a plain version that takes a cell at a time, and that each confidence is about right.
 - Where a recovery starts when no threshold is remembered for its age.

@@ -1,4 +1,5 @@
 # Reviews
+Bugs 1 to 4 below have since been fixed, and README.md now has measured limits for bad cells.
 
 ## 2027-01-09, at 2134174
 Two bugs, both seen from another project that imports the package. Unless it says otherwise, a case uses the simulated card, a new `Reader(128)`, and pages of 4,096 bytes of 42.

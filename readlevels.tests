@@ -385,7 +385,7 @@ test "a page comes back though one of its levels is five times as wide as the ot
   }
 }
 
-test "a page with up to 1% of its cells wrong comes back, whatever made them wrong" (
+test "a page comes back with about 1% of its cells faded, 0.75% stuck, or some of each" (
   seed: Int,
   first: Threshold,
   erased_spread: Spread,

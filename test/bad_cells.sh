@@ -9,7 +9,7 @@ stet build test/programs/bad_cells.stet -o "$work/bad_cells"
 
 # Each row is like "| 1,825 | 12 | 140 (0.38%) |".
 tr -d , < README.md | awk '/%\) [|]$/ { print $2, $4, $6 }' > "$work/limits"
-test "$(wc -l < "$work/limits")" -eq 3
+test "$(wc -l < "$work/limits")" -eq 5
 
 status=0
 while read -r days budget cells; do
