@@ -26,6 +26,7 @@ pub const checks_per_payload_cell = 4
 pub type Cells = [u8; page_bytes]
 
 pub type Word = Int where 0 <= it < word_count
+pub type Group = Int where 0 <= it < group_count
 pub type Turn = Int where 0 <= it < 64
 
 // Whether cell k of a word is a 1.
@@ -44,7 +45,7 @@ pub proof fn word_has_cells(cells: Cells, word: Word) {
 pub data Link { word: Word, turn: Turn }
 
 // The same, seen from the word's side.
-pub data Membership { group: Int, turn: Turn }
+pub data Membership { group: Group, turn: Turn }
 
 // For each pair of groups, a mask of the differences in turn that their shared words have.
 type Differences = [[u64; group_count]; group_count]

@@ -6,7 +6,7 @@ import readlevels { Reader, data_bytes, encode }
 import readlevels/card { Card, usual_threshold }
 import readlevels/flash { Address, Cells, Flash, Threshold }
 import readlevels/rescue { Page, Rescue }
-import /code/matrix { groups, page_bytes, word_count, words }
+import /code/matrix { Group, groups, page_bytes, word_count, words }
 
 const longest_run = 64
 
@@ -72,7 +72,7 @@ fn hidden_fours(word: Int) -> List<Damage> {
 }
 
 // The checks that fail if just these cells are wrong, each as its group and its place there.
-fn failed_checks(wrong: [Int]) -> List<(Int, Int)> {
+fn failed_checks(wrong: [Int]) -> List<(Group, Int)> {
   checks = wrong.flat_map(cell => {
     words[cell / 64].map(member => (member.group, (cell - member.turn).floor_mod(64)))
   })
