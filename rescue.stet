@@ -225,6 +225,7 @@ pub fn Rescue.run(edit self, edit reader: Reader, allowance: Size) -> List<Rescu
 
   var rescued = List<Rescued>()
   for spent in 0..allowance {
+    // What's claimed of the whole run holds after each read.
     invariant Flash.read.calls.size == spent and @total_reads == old @total_reads + spent
     invariant @accounts_for_reads(old self)
     invariant @has_list_of(old self)

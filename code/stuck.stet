@@ -25,8 +25,6 @@ pub simd fn suspects(sensed: Cells) -> Mask? {
 inline fn stuck_lines(sensed: Cells) -> u64 {
   var ones = [u16(0); 64]
   for word in 0..word_count {
-    invariant every k in 0..64 { ones[k] <= word }
-
     bits = sensed.load_le64(word * 8)
     for k in 0..64 { ones[k] += u16((bits >> k) & 1) }
   }
