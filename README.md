@@ -147,13 +147,14 @@ A batch is refused whole if it has an address twice, or a page that's already in
 ## Pages that are written again
 A repair draws on all of a page's reads, and you may have written the page again since the earlier ones. So a recovery or a rescue only hands data over if the page's latest read **bears it out**.
 
-That read is compared with the repaired cells twice: over the data and checksum, and over the parity. In each, it has to show at least 64 ones, of which at least seven in eight match, or else at least 64 zeros, of which as many match. Either will do, since a threshold that's far off misreads only one kind. A read that's all ones, all zeros or noise bears nothing out. Nor does a read of other data, since changing even one byte changes about half of the parity, and never less than 32% of it.
+That read is compared with the repaired cells twice: over the data and checksum, and over the parity. In each, it has to show at least 64 ones, of which at least seven in eight match, or else at least 64 zeros, of which as many match. Either will do, since a threshold that's far off misreads only one kind. A read that's all ones, all zeros or noise bears nothing out. Nor does a read of other data, but for the cases below, since changing even one byte changes about half of the parity, and never less than 32% of it.
 
 If the read doesn't bear the data out, the page carries on as one that isn't repaired yet. Its earlier reads still count against its budget, aren't repeated, and still go into its repairs. So a page that you wrote again comes back with its new data or is lost. If it's lost, recover it afresh.
 
 These rewrites can still go unnoticed, and leave you with the old data:
 - One that's made after the read which brought the page back.
 - One that leaves about seven in eight of the stored cells as they were, in the data and in the parity alike. That looks just like damage. It takes new data that was chosen to keep the parity, or changing cells without `encode`.
+- One that only changes cells in one direction, such as writing over a page without erasing it. That looks just like a threshold that's far off.
 - Any other, if the read matches the old parity by luck. That's very unlikely, but it's likeliest when the read has barely 64 cells to go by.
 
 ## How well it does
@@ -198,7 +199,7 @@ These are beyond what's promised, and can lose a page:
 ## What's proved
 These hold for each call of `recover`, whatever the flash answers.
 - **Reads.** It reads only the page that was asked for, never twice at one threshold, no more often than the budget allows, and not again after a fault.
-- **Data.** It returns data only from cells that fail no parity check and match their checksum, and which the latest read bears out. Those are the repaired cells, whose parity may have been worked out afresh from data that matched its checksum. All three things are checked on every call. The proof is that nothing gets around those checks, and that the first two are right. That the third counts as described above is only tested. The data is what `encode` was given, if the cells' first 4,096 bytes were restored exactly. That wrong cells don't pass both checks by chance is very likely, and can't be proved.
+- **Data.** It returns data only from cells that fail no parity check and match their checksum, and which the latest read bears out. Those are the repaired cells, whose parity may have been worked out afresh from data that matched its checksum. All three things are checked on every call. The proof is that nothing gets around those checks, and that the first two are right. That the third counts as described above is only tested. The data is what `encode` was given, if the cells' first 4,096 bytes were restored exactly. That wrong cells don't pass those checks by chance is very likely, and can't be proved.
 - **Giving up.** It only says that the budget is spent if it is, and that every threshold was tried if all 256 were. It reports a fault exactly when the flash did. It never gives up on a read whose parity and checksum already pass.
 - **Readings.** Whether it succeeds or fails, it lists each read that the flash completed, in order, with its true counts of failed checks and of ones.
 - **Remembered thresholds.** A failure leaves them as they were. A success changes only the one for similar ages, and the next recovery at such an age reads there first.
