@@ -1,4 +1,4 @@
-import ./code/plain
+import /test/support/plain
 
 const written = plain.random_cells(1)
 

@@ -2,10 +2,9 @@
 
 import ./card { Card, usual_threshold }
 import ./flash { Address, Cells, Flash }
-import ./readlevels { Memory, Reader, Recovered, data_bytes, encode }
+import ./readlevels { Memory, Reader, Recovered, encode }
 import ./rescue { Page, Rescue }
-
-const photo = List.filled(data_bytes, u8(42))
+import /test/support/pages { photo }
 
 type Way = alone | in_a_rescue
 

@@ -1,18 +1,14 @@
 import random
 import ./card { Card, Level, Physics, usual_threshold }
 import ./code/parity
-import ./code/plain
-
-fn photo(address: Address) -> List<u8> {
-  var rng = random.new(address)
-  rng.bytes(data_bytes)
-}
+import /test/support/pages { random_photo }
+import /test/support/plain
 
 // A card that has had its pages for this many days.
 fn card_after(days: u32, seed: Int = 1, physics: Physics = Physics {}, pages: Size = 8) -> Card {
   var faded = Card(seed, physics)
   for address in 0..pages {
-    faded.write(u64(address), encode(u64(address), photo(u64(address))))
+    faded.write(u64(address), encode(u64(address), random_photo(u64(address))))
   }
 
   faded.leave_in_drawer(days)
@@ -22,19 +18,19 @@ fn card_after(days: u32, seed: Int = 1, physics: Physics = Physics {}, pages: Si
 test "a new page takes one read" with Flash = card_after(0) {
   var reader = Reader(usual_threshold)
   recovered = reader.recover(0, age_days: 0, budget: 1)
-  expect recovered.data == photo(0) and recovered.threshold == usual_threshold
+  expect recovered.data == random_photo(0) and recovered.threshold == usual_threshold
 }
 
 test "a light fault that the shortcut gets stuck on still takes one read" {
   // These neighbors in the parity staircase hide each other from the check that they share.
-  var cells = encode(0, photo(0))
+  var cells = encode(0, random_photo(0))
   for word in [530, 531] { plain.flip(edit cells, word * 64) }
   expect flipper.repair(cells) is none
 
   var fresh = Card(seed: 1), reader = Reader(usual_threshold)
   fresh.write(0, cells)
   with Flash = edit fresh {
-    expect reader.recover(0, age_days: 0, budget: 1).data == photo(0)
+    expect reader.recover(0, age_days: 0, budget: 1).data == random_photo(0)
   }
 }
 
@@ -45,7 +41,9 @@ type Age = u32 where it <= 3650
 test "a page of up to ten years comes back within ten reads" (seed: Int, days: Age) {
   var faded = card_after(days, seed, Physics { page_variation: 0.0 })
   var reader = Reader(usual_threshold)
-  with Flash = edit faded { expect reader.recover(0, days, budget: 10).data == photo(0) }
+  with Flash = edit faded {
+    expect reader.recover(0, days, budget: 10).data == random_photo(0)
+  }
 }
 
 // The limits are about the worst of twelve cards. test/whole_card.sh reads a far larger one.
@@ -64,7 +62,7 @@ test "a whole card comes back in few reads, though its pages fade at different p
         continue
       }
 
-      expect recovered.data == photo(address)
+      expect recovered.data == random_photo(address)
       reads += recovered.readings.size
     }
   }
@@ -75,7 +73,7 @@ test "a whole card comes back in few reads, though its pages fade at different p
 test "a recovery reports its reads, and remembers the valley" with Flash = card_after(3650) {
   var reader = Reader(usual_threshold)
   recovered = reader.recover(0, age_days: 3650, budget: 10)
-  expect recovered.data == photo(0)
+  expect recovered.data == random_photo(0)
   expect recovered.readings.map(taken => taken.threshold)
     == Flash.read.calls.map(call => call.args.threshold)
 
@@ -117,7 +115,7 @@ test "after one rescue, pages of a similar age take one read" with Flash = card_
   var reader = Reader(usual_threshold)
   expect reader.recover(0, age_days: 730, budget: 10).readings.size > 1
   for address in 1..8 {
-    expect reader.recover(u64(address), age_days: 700, budget: 1).data == photo(u64(address))
+    expect reader.recover(u64(address), age_days: 700, budget: 1).data == random_photo(u64(address))
   }
 }
 
@@ -127,7 +125,7 @@ test "a read of nonsense doesn't draw the remembered threshold away from a good 
   var faded = card_after(days, seed: each(0..8), physics), reader = Reader(first)
   with Flash = edit faded {
     _ = reader.recover(0, days, budget: 10)
-    expect reader.recover(1, days, budget: 1).data == photo(1)
+    expect reader.recover(1, days, budget: 1).data == random_photo(1)
   }
 }
 
@@ -136,11 +134,11 @@ test "a page that was written again comes back with its new data, and not its ol
   days = each(u32(0), 1825, 3650)
   var faded = Card(seed: 1), reader = Reader(usual_threshold)
   for version in u64(0)..3 {
-    faded.write(0, encode(0, photo(version)))
+    faded.write(0, encode(0, random_photo(version)))
     faded.leave_in_drawer(days)
     reader.memory = Memory(usual_threshold)
     with Flash = edit faded {
-      expect reader.recover(0, days, budget: 12).data == photo(version)
+      expect reader.recover(0, days, budget: 12).data == random_photo(version)
     }
   }
 }
@@ -152,7 +150,7 @@ test "a new reader starts at the chip's usual threshold" (usual: Threshold, days
 test "a misleading memory only costs reads" (remembered: Threshold) with Flash = card_after(1825) {
   var reader = Reader(usual_threshold)
   reader.memory.remember(1825, remembered)
-  expect reader.recover(0, age_days: 1825, budget: 8).data == photo(0)
+  expect reader.recover(0, age_days: 1825, budget: 8).data == random_photo(0)
 }
 
 test "a hopeless page uses exactly its budget, and teaches nothing"
@@ -222,7 +220,7 @@ type PulledCard { reads_left: Size = 2 }
 PulledCard is Flash {
   fn read(edit self, address: Address, _threshold: Threshold, edit cells: Cells) -> Flash.read {
     // Even a faulty read leaves perfect cells behind, which mustn't be trusted.
-    cells = encode(address, photo(address))
+    cells = encode(address, random_photo(address))
     if @reads_left == 0 { return :fault }
     @reads_left -= 1
     for cell in 0..matrix.cell_count by 53 { plain.flip(edit cells, cell) }
@@ -243,12 +241,12 @@ test "a fault ends a recovery that had found the valley, and teaches nothing"
 }
 
 test "a page with sound parity is refused if it was altered, or belongs elsewhere" {
-  var altered = encode(0, photo(0))
+  var altered = encode(0, random_photo(0))
   plain.flip(edit altered, 5)
   parity.fill(edit altered)
 
   var fresh = Card(seed: 1), reader = Reader(usual_threshold)
-  fresh.write(0, each(altered, encode(1, photo(0))))
+  fresh.write(0, each(altered, encode(1, random_photo(0))))
   fresh.leave_in_drawer(each(u32(0), 365))
   with Flash = edit fresh {
     expect reader.recover(0, age_days: 0, budget: 6) fails Unrecovered { reason: :budget_spent, .. }
@@ -290,7 +288,7 @@ test "it needs no knowledge of a chip's voltages" {
   var other = card_after(0, physics: Physics { erased, charged, read_noise: 0.5 })
   var reader = Reader(usual_threshold)
   with Flash = edit other {
-    expect reader.recover(0, age_days: 0, budget: 10).data == photo(0)
+    expect reader.recover(0, age_days: 0, budget: 10).data == random_photo(0)
   }
 }
 
@@ -331,7 +329,7 @@ test "a clear valley near the end of the chip's range is found within the usual 
   physics = valley_at(each(u8(5), 250), depth: 2.3, erased_spread: 25, charged_spread: 25)
   var chip = card_after(0, physics: physics, pages: 1), reader = Reader(usual_threshold)
   with Flash = edit chip {
-    expect reader.recover(0, age_days: 0, budget: 12).data == photo(0)
+    expect reader.recover(0, age_days: 0, budget: 12).data == random_photo(0)
   }
 }
 
@@ -347,7 +345,7 @@ test "a valley is found in ten reads, wherever it is and however wide" (
   physics = valley_at(bottom, depth: 2.45, erased_spread: spread, charged_spread: spread)
   var chip = card_after(0, seed, physics, pages: 1), reader = Reader(first)
   with Flash = edit chip {
-    expect reader.recover(0, age_days: 0, budget: 10).data == photo(0)
+    expect reader.recover(0, age_days: 0, budget: 10).data == random_photo(0)
   }
 }
 
@@ -360,8 +358,7 @@ WornCard is Flash {
     outcome = with Flash = edit @source { Flash.read(address, threshold, edit cells) }
     var rng = random.new(@count)
     for at in 0..@count {
-      cell = rng.below(matrix.cell_count)
-      if plain.is_one(cells, cell) != @values[at % @values.size] { plain.flip(edit cells, cell) }
+      plain.force(edit cells, rng.below(matrix.cell_count), @values[at % @values.size])
     }
 
     outcome
@@ -372,7 +369,7 @@ test "a page with stuck cells that one read repairs isn't lost by starting somew
     with Flash = WornCard { source: card_after(0), count: 560, values: [true] } {
   (first, budget) = each((usual_threshold, 1), (u8(80), 12))
   var reader = Reader(first)
-  expect reader.recover(0, age_days: 0, budget).data == photo(0)
+  expect reader.recover(0, age_days: 0, budget).data == random_photo(0)
 }
 
 test "a page comes back though one of its levels is five times as wide as the other" {
@@ -381,7 +378,7 @@ test "a page comes back though one of its levels is five times as wide as the ot
   physics = valley_at(128, depth: 2.15, erased_spread, charged_spread)
   var chip = card_after(0, seed: each(0..3), physics, pages: 1), reader = Reader(usual_threshold)
   with Flash = edit chip {
-    expect reader.recover(0, age_days: 0, budget: 12).data == photo(0)
+    expect reader.recover(0, age_days: 0, budget: 12).data == random_photo(0)
   }
 }
 
@@ -397,7 +394,7 @@ test "a page comes back with about 1% of its cells faded, 0.75% stuck, or some o
   source = card_after(0, seed, physics, pages: 1)
   var worn = WornCard { source, count, values: copy stuck_at[..] }, reader = Reader(first)
   with Flash = edit worn {
-    expect reader.recover(0, age_days: 0, budget: 16).data == photo(0)
+    expect reader.recover(0, age_days: 0, budget: 16).data == random_photo(0)
   }
 }
 
@@ -420,10 +417,9 @@ ErraticChip is Flash {
   fn read(edit self, address: Address, _threshold: Threshold, edit cells: Cells) -> Flash.read {
     (count, forced) = @script[@reads % 4]
     @reads += 1
-    cells = encode(address, photo(address))
+    cells = encode(address, random_photo(address))
     for _ in 0..Int(count) + 600 {
-      cell = @rng.below(matrix.cell_count)
-      if plain.is_one(cells, cell) != forced { plain.flip(edit cells, cell) }
+      plain.force(edit cells, @rng.below(matrix.cell_count), forced)
     }
 
     :done
@@ -441,6 +437,6 @@ test "reads that make no physical sense give the right data or none" (
       return
     }
 
-    expect recovered.data == photo(0)
+    expect recovered.data == random_photo(0)
   }
 }

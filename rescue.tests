@@ -1,9 +1,8 @@
 import ./card { Card, Level, Physics, usual_threshold }
-import ./code/plain
 import ./flash { Cells, Threshold }
 import ./readlevels { data_bytes, encode }
-
-const photo = List.filled(data_bytes, u8(42))
+import /test/support/pages { photo }
+import /test/support/plain
 
 // A misplaced page was encoded for another address, and reading an unwritten one is a fault.
 type Kind = good | misplaced | erased | unwritten
@@ -201,9 +200,7 @@ test "a page that's nearly all ones isn't set aside if its first read brings it 
   // This data undoes the scrambling, and some wrong parity cells make up the rest of the 95%.
   data = copy encode(0, [u8(0xff); data_bytes])[..data_bytes]
   var cells = encode(0, data), chip = Card(seed: 1)
-  for cell in data_bytes * 8..matrix.cell_count by 9 {
-    if not plain.is_one(cells, cell) { plain.flip(edit cells, cell) }
-  }
+  for cell in data_bytes * 8..matrix.cell_count by 9 { plain.force(edit cells, cell, true) }
 
   chip.write(0, cells)
   var reader = Reader(usual_threshold), rescue = Rescue(first_pages(1), budget: 12)

@@ -1,12 +1,7 @@
 import random
 import ./matrix { cell_count }
-import ./plain
-
-fn valid_cells(seed: Int) -> Cells {
-  var cells = plain.random_cells(seed)
-  parity.fill(edit cells)
-  cells
-}
+import /test/support/pages { valid_cells }
+import /test/support/plain
 
 // Every cell is right and has the confidence `sure`, but for `wrong` of them, which have `unsure`.
 fn damaged(cells: Cells, sure: i8, wrong: Size, unsure: i8, seed: Int) -> Confidences {

@@ -1,7 +1,7 @@
 import random
 import ./matrix { cell_count, page_bytes }
 import ./page { data_bytes }
-import ./plain
+import /test/support/plain
 
 const parity_start = payload_words * 64
 

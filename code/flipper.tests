@@ -1,11 +1,11 @@
 import random
-import ./plain
+import /test/support/pages { valid_cells }
+import /test/support/plain
 
 // Returns a valid page, and a copy with about this many cells wrong.
 fn damaged(wrong: Int, seed: Int) -> (Cells, Cells) {
-  var valid = plain.random_cells(seed), rng = random.new(seed)
-  parity.fill(edit valid)
-  var sensed = valid
+  valid = valid_cells(seed)
+  var sensed = valid, rng = random.new(seed)
   for _ in 0..wrong { plain.flip(edit sensed, rng.below(matrix.cell_count)) }
   (valid, sensed)
 }

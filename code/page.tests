@@ -1,37 +1,32 @@
-import random
-import ./plain
-
-fn random_data(seed: Int) -> List<u8> {
-  var rng = random.new(seed)
-  rng.bytes(data_bytes)
-}
+import /test/support/pages { random_photo }
+import /test/support/plain
 
 test "a page gives back its data, but only at its own address" (
   seed: Int,
   address: u64,
   other: u64,
 ) {
-  data = random_data(seed)
+  data = random_photo(seed)
   cells = encode(address, data)
   expect verified_data(address, cells) == data
   expect (verified_data(other, cells) is none) == (other != address)
 }
 
 test "a page whose checksum passes is refused if its parity doesn't" {
-  var cells = encode(7, random_data(1))
+  var cells = encode(7, random_photo(1))
   plain.flip(edit cells, each(4104 * 8, matrix.cell_count - 1))
   expect verified_data(7, cells) is none
 }
 
 test "a page whose parity passes is refused if its checksum doesn't" {
-  var cells = encode(7, random_data(1))
+  var cells = encode(7, random_photo(1))
   plain.flip(edit cells, each(0, 4096 * 8 - 1, 4096 * 8, 4104 * 8 - 1))
   parity.fill(edit cells)
   expect verified_data(7, cells) is none
 }
 
 test "any parity is put right if the checksum passes, and none if it doesn't" (seed: Int) {
-  written = encode(7, random_data(seed))
+  written = encode(7, random_photo(seed))
   var cells = plain.random_cells(seed)
   cells[..4104].copy_from(written[..4104])
   expect with_fresh_parity(7, cells) == written

@@ -1,4 +1,4 @@
-import ./plain
+import /test/support/plain
 
 test "the count of failed checks agrees with one made a cell at a time" (seed: Int) {
   cells = plain.random_cells(seed)

@@ -1,5 +1,5 @@
 import ./matrix { cell_count }
-import ./plain
+import /test/support/plain
 
 // Inverts about 2% of the cells, as ten years' fading does.
 fn fade(edit cells: Cells) {
@@ -13,10 +13,7 @@ test "no cell of a random page looks stuck" {
 test "a bit that's stuck in every word is spotted, even through noise" {
   (k, is_one) = (each(0, 13, 63), each(true, false))
   var cells = plain.random_cells(seed: k)
-  for cell in k..cell_count by 64 {
-    if plain.is_one(cells, cell) != is_one { plain.flip(edit cells, cell) }
-  }
-
+  for cell in k..cell_count by 64 { plain.force(edit cells, cell, is_one) }
   fade(edit cells)
   expect suspects(cells) == [u64(1) << k; word_count]
 }

@@ -1,11 +1,6 @@
 import ./matrix { cell_count }
-import ./plain
-
-fn valid_cells(seed: Int) -> Cells {
-  var cells = plain.random_cells(seed)
-  parity.fill(edit cells)
-  cells
-}
+import /test/support/pages { valid_cells }
+import /test/support/plain
 
 fn with_wrong(take cells: Cells, wrong: [Int]) -> Cells {
   for cell in wrong { plain.flip(edit cells, cell) }

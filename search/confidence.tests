@@ -1,4 +1,4 @@
-import ../code/plain
+import /test/support/plain
 import ./samples { read_after, written }
 
 fn combined(readings: [Reading], snapshots: [Cells]) -> Confidences {

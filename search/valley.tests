@@ -1,4 +1,4 @@
-import ../code/plain
+import /test/support/plain
 import ./samples { read_after, written }
 
 test "failed checks tell how many cells are wrong, to within 15%" {

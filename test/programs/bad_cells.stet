@@ -6,6 +6,7 @@ import random
 import readlevels { Reader, data_bytes, encode }
 import readlevels/card { Card, usual_threshold }
 import readlevels/flash { Address, Cells, Flash, Threshold }
+import /test/support/plain
 
 const page_count = 2000
 const cell_count = 4608 * 8
@@ -44,12 +45,8 @@ WornCard is Flash {
 }
 
 fn force(values: Map<Int, Bool>, edit cells: Cells) {
-  for cell, value in values {
-    if is_one(cells, cell) != value { cells[cell / 8] ^= u8(1) << (cell % 8) }
-  }
+  for cell, value in values { plain.force(edit cells, cell, value) }
 }
-
-fn is_one(cells: Cells, cell: Int) -> Bool { ((cells[cell / 8] >> (cell % 8)) & 1) == 1 }
 
 // On every other page the bad cells are stuck. On the rest they're written wrong, and then fade.
 fn is_lost(trial: Trial, seed: Int) -> Bool {
@@ -58,7 +55,7 @@ fn is_lost(trial: Trial, seed: Int) -> Bool {
   var cells = encode(0, photo)
   while wrong.size < trial.bad_cells {
     cell = rng.below(cell_count)
-    wrong[cell] = not is_one(cells, cell)
+    wrong[cell] = not plain.is_one(cells, cell)
   }
 
   force(wrong, edit cells)

@@ -2,11 +2,13 @@
 
 import cores
 import random
-import readlevels { Reader, data_bytes, encode }
+import readlevels { Reader, encode }
 import readlevels/card { Card, usual_threshold }
 import readlevels/flash { Address, Cells, Flash, Threshold }
 import readlevels/rescue { Page, Rescue }
 import /code/matrix { Group, groups, page_bytes, word_count, words }
+import /test/support/pages { random_photo }
+import /test/support/plain
 
 const longest_run = 64
 
@@ -90,13 +92,10 @@ fn neighbors(wrong: [Int]) -> List<Int> {
 fn damaged(take cells: Cells, damage: Damage) -> Cells {
   match damage {
     :stuck_line(k, is_one) => {
-      bit = u8(1) << (k % 8)
-      for at in k / 8..page_bytes by 8 {
-        cells[at] = if is_one { cells[at] | bit } else { cells[at] & ~bit }
-      }
+      for word in 0..word_count { plain.force(edit cells, word * 64 + k, is_one) }
     }
     :stuck_run(start, bytes) => cells[start..start + bytes.size].copy_from(bytes)
-    :wrong_cells(wrong) => for cell in wrong { cells[cell / 8] ^= u8(1) << (cell % 8) }
+    :wrong_cells(wrong) => for cell in wrong { plain.flip(edit cells, cell) }
   }
 
   cells
@@ -114,7 +113,7 @@ CleanChip is Flash {
 
 fn report(title: Str, damages: [Damage]) {
   lost = cores.map(List.filled_by(damages.size, at => at), at => {
-    photo = photo_at(u64(at))
+    photo = random_photo(at)
     chip = CleanChip { cells: damaged(encode(u64(at), photo), damages[at]) }
     with Flash = chip { not comes_back(u64(at), photo, age_days: 0, budget: 1) }
   })
@@ -125,18 +124,13 @@ fn report(title: Str, damages: [Damage]) {
 fn report_faded(title: Str, damages: [Damage]) {
   lost = cores.map(List.filled_by(damages.size, at => at), at => {
     var faded = Card(seed: at)
-    photo = photo_at(u64(at))
+    photo = random_photo(at)
     faded.write(u64(at), damaged(encode(u64(at), photo), damages[at]))
     faded.leave_in_drawer(1825)
     with Flash = edit faded { not comes_back(u64(at), photo, age_days: 1825, budget: 12) }
   })
 
   Console.print("{title}: five years lose {lost.count(is_lost => is_lost)} of {damages.size}")
-}
-
-fn photo_at(address: Address) -> List<u8> {
-  var rng = random.new(address)
-  rng.bytes(data_bytes)
 }
 
 // Whether a page comes back intact, both from a single recovery and from a rescue.

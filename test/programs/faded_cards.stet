@@ -1,12 +1,11 @@
 // Rescues whole simulated cards, and compares that with recovering or adding their pages one at a
 // time.
 
-import readlevels { Reader, data_bytes }
+import readlevels { Reader }
 import readlevels/card { Card, Physics, usual_threshold }
 import readlevels/flash { Address, Cells, Flash, Threshold }
 import readlevels/rescue { Page, Rescue }
-
-const photo = List.filled(data_bytes, u8(42))
+import /test/support/pages { photo }
 
 fn main() {
   ten_years_old()

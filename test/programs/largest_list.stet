@@ -1,12 +1,12 @@
 // Rescues 262,144 pages in one run, in runs of one read, and by adding them one at a time, and
 // compares their times.
 
-import readlevels { Reader, data_bytes }
+import readlevels { Reader }
 import readlevels/flash { Address, Cells, Flash, Threshold }
 import readlevels/rescue { Page, Rescue }
+import /test/support/pages { photo }
 
 const page_count = 262_144
-const photo = List.filled(data_bytes, u8(42))
 
 // Of every 32 pages, one is erased, one is hopeless, 22 have faults and 8 are good. It answers at
 // once, so the time is mostly the rescue's own.

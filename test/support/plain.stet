@@ -1,11 +1,15 @@
 // Slow and obvious ways to work with cells, one at a time, for tests to compare against.
 
 import random
-import ./matrix { Cells, groups, page_bytes }
+import /code/matrix { Cells, groups, page_bytes }
 
 pub fn is_one(cells: [u8], cell: Int) -> Bool { ((cells[cell / 8] >> (cell % 8)) & 1) == 1 }
 
 pub fn flip(edit cells: Cells, cell: Int) { cells[cell / 8] ^= u8(1) << (cell % 8) }
+
+pub fn force(edit cells: Cells, cell: Int, value: Bool) {
+  if is_one(cells, cell) != value { flip(edit cells, cell) }
+}
 
 pub fn random_cells(seed: Int) -> Cells {
   var rng = random.new(seed), cells = [u8(0); page_bytes]
