@@ -4,6 +4,7 @@ import ./card { Card, usual_threshold }
 import ./flash { Address, Cells, Flash }
 import ./readlevels { Memory, Reader, Recovered, encode }
 import ./rescue { Page, Rescue }
+import /test/support/cards { card_of }
 import /test/support/pages { photo }
 
 type Way = alone | in_a_rescue
@@ -69,9 +70,9 @@ test "a page with four wrong cells that hide each other takes one read" {
 }
 
 test "a page from another address is lost after its whole budget, even if its end is stuck" {
-  var cells = encode(1, photo), chip = Card(seed: 1), reader = Reader(usual_threshold)
+  var cells = encode(1, photo), reader = Reader(usual_threshold)
   if each(false, true) { cells[4560..].fill(0xff) }
-  chip.write(0, cells)
+  var chip = card_of([:exactly(cells)])
   with Flash = edit chip {
     _ = reader.recover(0, age_days: 0, budget: 12) catch failure {
       expect failure.reason == :budget_spent and failure.readings.size == 12

@@ -1,21 +1,13 @@
 import random
-import ./card { Card, Level, Physics, usual_threshold }
+import ./card { Card, Physics, usual_threshold }
 import ./code/parity
+import /test/support/cards { Content, StuckCard, WatchedCard, card_of, steady }
 import /test/support/pages { random_photo }
 import /test/support/plain
 
-// A card that has had its pages for this many days.
-fn card_after(days: u32, seed: Int = 1, physics: Physics = Physics {}, pages: Size = 8) -> Card {
-  var faded = Card(seed, physics)
-  for address in 0..pages {
-    faded.write(u64(address), encode(u64(address), random_photo(u64(address))))
-  }
+const eight_pages = List.filled(8, Content.random)
 
-  faded.leave_in_drawer(days)
-  faded
-}
-
-test "a new page takes one read" with Flash = card_after(0) {
+test "a new page takes one read" with Flash = card_of(eight_pages) {
   var reader = Reader(usual_threshold)
   recovered = reader.recover(0, age_days: 0, budget: 1)
   expect recovered.data == random_photo(0) and recovered.threshold == usual_threshold
@@ -27,8 +19,7 @@ test "a light fault that the shortcut gets stuck on still takes one read" {
   for word in [530, 531] { plain.flip(edit cells, word * 64) }
   expect flipper.repair(cells) is none
 
-  var fresh = Card(seed: 1), reader = Reader(usual_threshold)
-  fresh.write(0, cells)
+  var fresh = card_of([:exactly(cells)]), reader = Reader(usual_threshold)
   with Flash = edit fresh {
     expect reader.recover(0, age_days: 0, budget: 1).data == random_photo(0)
   }
@@ -39,7 +30,7 @@ type Age = u32 where it <= 3650
 // About one page in a thousand fades so fast that ten years leaves it beyond repair, so these all
 // fade at the usual pace.
 test "a page of up to ten years comes back within ten reads" (seed: Int, days: Age) {
-  var faded = card_after(days, seed, Physics { page_variation: 0.0 })
+  var faded = card_of(eight_pages, days, seed, Physics { page_variation: 0.0 })
   var reader = Reader(usual_threshold)
   with Flash = edit faded {
     expect reader.recover(0, days, budget: 10).data == random_photo(0)
@@ -52,7 +43,7 @@ test "a whole card comes back in few reads, though its pages fade at different p
   (days, page_variation, most_lost, most_reads) =
     each((u32(3650), 0.02, 1, 385), (u32(365), 0.1, 0, 135), (u32(1825), 0.1, 11, 350))
 
-  var faded = card_after(days, physics: Physics { page_variation }, pages: 128)
+  var faded = card_of(List.filled(128, Content.random), days, physics: Physics { page_variation })
   var reader = Reader(usual_threshold), lost = 0, reads = 0
   with Flash = edit faded {
     for address in u64(0)..128 {
@@ -70,7 +61,8 @@ test "a whole card comes back in few reads, though its pages fade at different p
   expect lost <= most_lost and reads <= most_reads
 }
 
-test "a recovery reports its reads, and remembers the valley" with Flash = card_after(3650) {
+test "a recovery reports its reads, and remembers the valley"
+    with Flash = card_of(eight_pages, days: 3650) {
   var reader = Reader(usual_threshold)
   recovered = reader.recover(0, age_days: 3650, budget: 10)
   expect recovered.data == random_photo(0)
@@ -83,7 +75,7 @@ test "a recovery reports its reads, and remembers the valley" with Flash = card_
 }
 
 test "a recovery that's carried on a read at a time ends as an uninterrupted one does" {
-  var faded = card_after(3650), twin = card_after(3650)
+  var faded = card_of(eight_pages, days: 3650), twin = card_of(eight_pages, days: 3650)
   var reader = Reader(usual_threshold), other = Reader(usual_threshold)
   whole = with Flash = edit twin { other.recover(0, age_days: 3650, budget: 10) }
 
@@ -97,7 +89,8 @@ test "a recovery that's carried on a read at a time ends as an uninterrupted one
 }
 
 test "the next page starts at the valley's bottom, though the last read was up a slope" {
-  var faded = card_after(3650, seed: each(0..4), physics: Physics { page_variation: 0.0 })
+  var faded =
+    card_of(eight_pages, days: 3650, seed: each(0..4), physics: Physics { page_variation: 0.0 })
   var reader = Reader(usual_threshold)
   reader.memory.remember(3650, 94)
   with Flash = edit faded {
@@ -111,7 +104,8 @@ test "the next page starts at the valley's bottom, though the last read was up a
   }
 }
 
-test "after one rescue, pages of a similar age take one read" with Flash = card_after(730) {
+test "after one rescue, pages of a similar age take one read"
+    with Flash = card_of(eight_pages, days: 730) {
   var reader = Reader(usual_threshold)
   expect reader.recover(0, age_days: 730, budget: 10).readings.size > 1
   for address in 1..8 {
@@ -122,7 +116,7 @@ test "after one rescue, pages of a similar age take one read" with Flash = card_
 test "a read of nonsense doesn't draw the remembered threshold away from a good one" {
   narrow = Physics { erased: steady(70.0, 2.0), charged: steady(90.0, 2.0), read_noise: 0.2 }
   (physics, days, first) = each((Physics {}, u32(880), u8(0)), (narrow, u32(0), u8(160)))
-  var faded = card_after(days, seed: each(0..8), physics), reader = Reader(first)
+  var faded = card_of(eight_pages, days, seed: each(0..8), physics), reader = Reader(first)
   with Flash = edit faded {
     _ = reader.recover(0, days, budget: 10)
     expect reader.recover(1, days, budget: 1).data == random_photo(1)
@@ -147,14 +141,15 @@ test "a new reader starts at the chip's usual threshold" (usual: Threshold, days
   expect Reader(usual).memory.suggest(days) == usual
 }
 
-test "a misleading memory only costs reads" (remembered: Threshold) with Flash = card_after(1825) {
+test "a misleading memory only costs reads" (remembered: Threshold)
+    with Flash = card_of(eight_pages, days: 1825) {
   var reader = Reader(usual_threshold)
   reader.memory.remember(1825, remembered)
   expect reader.recover(0, age_days: 1825, budget: 8).data == random_photo(0)
 }
 
 test "a hopeless page uses exactly its budget, and teaches nothing"
-    with Flash = card_after(100_000) {
+    with Flash = card_of(eight_pages, days: 100_000) {
   budget = each(0, 1, 2, 12)
   var reader = Reader(usual_threshold)
   reader.memory.remember(100_000, 90)
@@ -168,7 +163,8 @@ test "a hopeless page uses exactly its budget, and teaches nothing"
   expect reader.memory == before
 }
 
-test "a huge budget ends when each threshold has been read once" with Flash = card_after(100_000) {
+test "a huge budget ends when each threshold has been read once"
+    with Flash = card_of(eight_pages, days: 100_000) {
   var reader = Reader(usual_threshold)
   expect reader.recover(0, age_days: 100_000, budget: 1 << 40) fails Unrecovered {
     reason: :every_threshold_tried,
@@ -177,18 +173,6 @@ test "a huge budget ends when each threshold has been read once" with Flash = ca
 
   expect Flash.read.calls.map(call => Int(call.args.threshold)).sorted()
     == List.filled_by(256, at => at)
-}
-
-// A card that notes what each of its reads found, and has a fault after `most_reads` of them.
-type WatchedCard { source: Card, most_reads: Size, seen: List<Reading> = [] }
-
-WatchedCard is Flash {
-  fn read(edit self, address: Address, threshold: Threshold, edit cells: Cells) -> Flash.read {
-    if @seen.size == @most_reads { return :fault }
-    outcome = with Flash = edit @source { Flash.read(address, threshold, edit cells) }
-    @seen.push(Reading(threshold, cells))
-    outcome
-  }
 }
 
 test "a failed recovery reports each read that the flash completed" {
@@ -204,7 +188,7 @@ test "a failed recovery reports each read that the flash completed" {
     (257, 256, Reason.every_threshold_tried, 256),
   )
 
-  var watched = WatchedCard { source: card_after(100_000), most_reads }
+  var watched = WatchedCard { source: card_of(eight_pages, days: 100_000), most_reads }
   var reader = Reader(usual_threshold), failure: Unrecovered? = none
   with Flash = edit watched {
     _ = reader.recover(0, age_days: 100_000, budget) catch caught { failure = caught }
@@ -245,9 +229,8 @@ test "a page with sound parity is refused if it was altered, or belongs elsewher
   plain.flip(edit altered, 5)
   parity.fill(edit altered)
 
-  var fresh = Card(seed: 1), reader = Reader(usual_threshold)
-  fresh.write(0, each(altered, encode(1, random_photo(0))))
-  fresh.leave_in_drawer(each(u32(0), 365))
+  cells = each(altered, encode(1, random_photo(0)))
+  var fresh = card_of([:exactly(cells)], days: each(u32(0), 365)), reader = Reader(usual_threshold)
   with Flash = edit fresh {
     expect reader.recover(0, age_days: 0, budget: 6) fails Unrecovered { reason: :budget_spent, .. }
   }
@@ -256,8 +239,8 @@ test "a page with sound parity is refused if it was altered, or belongs elsewher
 }
 
 test "an erased or fully charged page isn't taken for data" {
-  var blank = Card(seed: 1), reader = Reader(usual_threshold)
-  blank.write(0, [each(u8(0), 0xff); matrix.page_bytes])
+  var blank = card_of([:exactly([each(u8(0), 0xff); matrix.page_bytes])])
+  var reader = Reader(usual_threshold)
   with Flash = edit blank {
     expect reader.recover(0, age_days: 0, budget: 12) fails Unrecovered {
       reason: :budget_spent,
@@ -268,9 +251,7 @@ test "an erased or fully charged page isn't taken for data" {
 
 test "a page is found even if its data undoes the scrambling, and leaves its cells lopsided" {
   data = copy encode(0, [each(u8(0), 0x01, 0x1f, 0xff); data_bytes])[..data_bytes]
-  var faded = Card(seed: 1), reader = Reader(usual_threshold)
-  faded.write(0, encode(0, data))
-  faded.leave_in_drawer(1825)
+  var faded = card_of([:exactly(encode(0, data))], days: 1825), reader = Reader(usual_threshold)
   with Flash = edit faded {
     expect reader.recover(0, age_days: 1825, budget: 20).data == data
   }
@@ -285,15 +266,11 @@ test "it needs no knowledge of a chip's voltages" {
     (steady(10.0, 40.0), steady(200.0, 40.0)),
   )
 
-  var other = card_after(0, physics: Physics { erased, charged, read_noise: 0.5 })
+  var other = card_of(eight_pages, physics: Physics { erased, charged, read_noise: 0.5 })
   var reader = Reader(usual_threshold)
   with Flash = edit other {
     expect reader.recover(0, age_days: 0, budget: 10).data == random_photo(0)
   }
-}
-
-fn steady(voltage: F64, spread: F64) -> Level {
-  Level { voltage, spread, drift: 0.0, widening: 0.0 }
 }
 
 // A chip whose levels each lie `depth` of their own spreads away from the valley's bottom.
@@ -315,7 +292,7 @@ test "on any chip, the remembered threshold reads about as well as the best that
   charged_spread: Spread,
 ) {
   physics = valley_at(bottom, depth: each(2.6, 6.0), erased_spread, charged_spread)
-  var chip = card_after(0, seed, physics, pages: 1), reader = Reader(first)
+  var chip = card_of([:random], days: 0, seed, physics), reader = Reader(first)
   with Flash = edit chip {
     best = reading.best(reader.recover(0, age_days: 0, budget: 40).readings)
     again = reader.recover(0, age_days: 0, budget: 40).readings[0]
@@ -327,7 +304,7 @@ test "on any chip, the remembered threshold reads about as well as the best that
 
 test "a clear valley near the end of the chip's range is found within the usual budget" {
   physics = valley_at(each(u8(5), 250), depth: 2.3, erased_spread: 25, charged_spread: 25)
-  var chip = card_after(0, physics: physics, pages: 1), reader = Reader(usual_threshold)
+  var chip = card_of([:random], physics: physics), reader = Reader(usual_threshold)
   with Flash = edit chip {
     expect reader.recover(0, age_days: 0, budget: 12).data == random_photo(0)
   }
@@ -343,30 +320,24 @@ test "a valley is found in ten reads, wherever it is and however wide" (
   spread: AnySpread,
 ) {
   physics = valley_at(bottom, depth: 2.45, erased_spread: spread, charged_spread: spread)
-  var chip = card_after(0, seed, physics, pages: 1), reader = Reader(first)
+  var chip = card_of([:random], days: 0, seed, physics), reader = Reader(first)
   with Flash = edit chip {
     expect reader.recover(0, age_days: 0, budget: 10).data == random_photo(0)
   }
 }
 
-// A card on which about `count` cells of each page are stuck, at one of `values`. Half of those
-// happen to be right.
-type WornCard { source: Card, count: Int, values: List<Bool> }
-
-WornCard is Flash {
-  fn read(edit self, address: Address, threshold: Threshold, edit cells: Cells) -> Flash.read {
-    outcome = with Flash = edit @source { Flash.read(address, threshold, edit cells) }
-    var rng = random.new(@count)
-    for at in 0..@count {
-      plain.force(edit cells, rng.below(matrix.cell_count), @values[at % @values.size])
-    }
-
-    outcome
+// About `count` random cells, each stuck at one of `values`. Half of those happen to be right.
+fn scattered(count: Int, values: [Bool]) -> Map<Int, Bool> {
+  var rng = random.new(count), stuck = Map<Int, Bool>()
+  for at in 0..count {
+    stuck[rng.below(matrix.cell_count)] = values[at % values.size]
   }
+
+  stuck
 }
 
 test "a page with stuck cells that one read repairs isn't lost by starting somewhere else"
-    with Flash = WornCard { source: card_after(0), count: 560, values: [true] } {
+    with Flash = StuckCard { source: card_of(eight_pages), stuck: scattered(560, [true]) } {
   (first, budget) = each((usual_threshold, 1), (u8(80), 12))
   var reader = Reader(first)
   expect reader.recover(0, age_days: 0, budget).data == random_photo(0)
@@ -376,7 +347,8 @@ test "a page comes back though one of its levels is five times as wide as the ot
   // About 1.3% of its cells are wrong at the best threshold.
   (erased_spread, charged_spread) = each((25, 5), (5, 25))
   physics = valley_at(128, depth: 2.15, erased_spread, charged_spread)
-  var chip = card_after(0, seed: each(0..3), physics, pages: 1), reader = Reader(usual_threshold)
+  var chip = card_of([:random], days: 0, seed: each(0..3), physics)
+  var reader = Reader(usual_threshold)
   with Flash = edit chip {
     expect reader.recover(0, age_days: 0, budget: 12).data == random_photo(0)
   }
@@ -391,8 +363,8 @@ test "a page comes back with about 1% of its cells faded, 0.75% stuck, or some o
 ) {
   (depth, count) = each((2.3, 0), (2.6, 200), (2.9, 400), (4.0, 550))
   physics = valley_at(128, depth, erased_spread, charged_spread)
-  source = card_after(0, seed, physics, pages: 1)
-  var worn = WornCard { source, count, values: copy stuck_at[..] }, reader = Reader(first)
+  source = card_of([:random], days: 0, seed, physics)
+  var worn = StuckCard { source, stuck: scattered(count, stuck_at) }, reader = Reader(first)
   with Flash = edit worn {
     expect reader.recover(0, age_days: 0, budget: 16).data == random_photo(0)
   }

@@ -1,31 +1,21 @@
-import ./card { Card, Level, Physics, usual_threshold }
-import ./flash { Cells, Threshold }
+import ./card { Physics, usual_threshold }
+import ./flash { Threshold }
 import ./readlevels { data_bytes, encode }
+import /test/support/cards { WatchedCard, card_of, steady }
 import /test/support/pages { photo }
 import /test/support/plain
 
-// A misplaced page was encoded for another address, and reading an unwritten one is a fault.
-type Kind = good | misplaced | erased | unwritten
-
-// A card with a page of each kind in turn, from address 0.
-fn card_of(kinds: [Kind], days: u32 = 0, seed: Int = 1, physics: Physics = Physics {}) -> Card {
-  var written = Card(seed, physics)
-  for at, kind in kinds {
-    address = u64(at)
-    match kind {
-      :good => written.write(address, encode(address, photo))
-      :misplaced => written.write(address, encode(address + 1, photo))
-      :erased => written.write(address, [0xff; 4608])
-      :unwritten => {}
-    }
-  }
-
-  written.leave_in_drawer(days)
-  written
-}
-
 fn first_pages(count: Size, age_days: u32 = 0) -> List<Page> {
   List.filled_by(count, at => Page { address: u64(at), age_days })
+}
+
+fn pages_at(addresses: [Address], age_days: u32 = 0) -> List<Page> {
+  addresses.map(address => Page { address, age_days })
+}
+
+// The address of each read, from how many reads in a row go to each page.
+fn reads_in(turns: [(Int, Address)]) -> List<Address> {
+  turns.flat_map(((reads, address)) => List.filled(reads, address))
 }
 
 fn addresses_of(rescued: [Rescued]) -> List<Address> { rescued.map(one => one.address) }
@@ -70,23 +60,12 @@ test "pages take turns in rounds of eight reads, in the order of the list"
   expect addresses_of(rescue.run(edit reader, allowance: 100)) == [1]
 
   turns = [(8, first), (1, 1), (8, last), (8, first), (8, last), (2, first), (2, last)]
-  expect Flash.read.calls.map(call => call.args.address)
-    == turns.flat_map(((reads, address)) => List.filled(reads, address))
+  expect Flash.read.calls.map(call => call.args.address) == reads_in(turns)
 
   expect rescue.total_reads == 37 and rescue.state_of(1) == :back
   for address in [first, last] {
     expect rescue.state_of(address) == :lost(:budget_spent)
     expect Set.of(rescue.thresholds_read(address)).size == 18
-  }
-}
-
-// A card that notes each read that it's asked for.
-type WatchedCard { source: Card, asked: List<(Address, Threshold)> = [] }
-
-WatchedCard is Flash {
-  fn read(edit self, address: Address, threshold: Threshold, edit cells: Cells) -> Flash.read {
-    @asked.push((address, threshold))
-    with Flash = edit @source { Flash.read(address, threshold, edit cells) }
   }
 }
 
@@ -160,12 +139,10 @@ test "an erased page is set aside after one read, until it's asked for"
   expect rescue.counts() == Counts { waiting: 0, back: 1, lost: 2, looks_blank: 0 }
 }
 
-fn steady(voltage: F64) -> Level { Level { voltage, spread: 1.0, drift: 0.0, widening: 0.0 } }
-
 test "a written page that looks blank comes back once it's asked for" {
   physics = Physics {
-    erased: steady(20.0),
-    charged: steady(25.0),
+    erased: steady(20.0, 1.0),
+    charged: steady(25.0, 1.0),
     page_variation: 0.0,
     read_noise: 0.0,
   }
@@ -187,10 +164,10 @@ test "a written page that looks blank comes back once it's asked for" {
 
 test "a page looks blank from 35,021 ones" {
   (ones, state) = each((35_020, State.lost(:budget_spent)), (35_021, State.looks_blank))
-  var cells = [u8(0); 4608], chip = Card(seed: 1)
+  var cells = [u8(0); 4608]
   for cell in 0..ones { plain.flip(edit cells, cell) }
-  chip.write(0, cells)
 
+  var chip = card_of([:exactly(cells)])
   var reader = Reader(usual_threshold), rescue = Rescue(first_pages(1), budget: 1)
   with Flash = edit chip { _ = rescue.run(edit reader, allowance: 1) }
   expect rescue.progress(0) == Progress { state, readings: [Reading(usual_threshold, cells)] }
@@ -199,10 +176,10 @@ test "a page looks blank from 35,021 ones" {
 test "a page that's nearly all ones isn't set aside if its first read brings it back" {
   // This data undoes the scrambling, and some wrong parity cells make up the rest of the 95%.
   data = copy encode(0, [u8(0xff); data_bytes])[..data_bytes]
-  var cells = encode(0, data), chip = Card(seed: 1)
+  var cells = encode(0, data)
   for cell in data_bytes * 8..matrix.cell_count by 9 { plain.force(edit cells, cell, true) }
 
-  chip.write(0, cells)
+  var chip = card_of([:exactly(cells)])
   var reader = Reader(usual_threshold), rescue = Rescue(first_pages(1), budget: 12)
   rescued = with Flash = edit chip { rescue.run(edit reader, allowance: 1) }
   [Rescued { recovered, .. }] = rescued else panic("one page should come back")
@@ -228,18 +205,8 @@ test "a page that's asked for rejoins the first round, and later ones are still 
   _ = rescue.run(edit reader, allowance: 100)
 
   turns = [(1, u64(0)), (3, 1), (7, 0), (5, 1), (1, 2), (1, 0), (1, 1)]
-  expect Flash.read.calls.map(call => call.args.address)
-    == turns.flat_map(((reads, address)) => List.filled(reads, address))
+  expect Flash.read.calls.map(call => call.args.address) == reads_in(turns)
   expect rescue.state_of(2) == :looks_blank
-}
-
-fn pages_at(addresses: [Address], age_days: u32 = 0) -> List<Page> {
-  addresses.map(address => Page { address, age_days })
-}
-
-// The address of each read, from how many reads in a row go to each page.
-fn reads_in(turns: [(Int, Address)]) -> List<Address> {
-  turns.flat_map(((reads, address)) => List.filled(reads, address))
 }
 
 test "pages can be added when none is waiting, and start from what's remembered"

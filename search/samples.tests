@@ -1,6 +1,6 @@
 // Reads of one simulated page, for the tests in this folder.
 
-import ../card { Card }
+import /test/support/cards { card_of }
 import ../code/page
 import ../flash { Cells, Flash, Threshold }
 import ./reading { Reading }
@@ -12,9 +12,8 @@ pub fn read_after(
   thresholds: [Threshold],
   seed: Int = 1,
 ) -> (List<Reading>, List<Cells>) {
-  var card = Card(seed), readings = List<Reading>(), snapshots = List<Cells>()
-  card.write(0, written)
-  card.leave_in_drawer(days)
+  var card = card_of([:exactly(written)], days, seed)
+  var readings = List<Reading>(), snapshots = List<Cells>()
   for threshold in thresholds {
     var cells = [u8(0); 4608]
     with Flash = edit card { expect Flash.read(0, threshold, edit cells) == :done }

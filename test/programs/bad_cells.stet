@@ -4,8 +4,9 @@
 import cores
 import random
 import readlevels { Reader, data_bytes, encode }
-import readlevels/card { Card, usual_threshold }
-import readlevels/flash { Address, Cells, Flash, Threshold }
+import readlevels/card { usual_threshold }
+import readlevels/flash { Flash }
+import /test/support/cards { StuckCard, card_of }
 import /test/support/plain
 
 const page_count = 2000
@@ -33,21 +34,6 @@ fn trial_asked_for() -> Trial? {
   }
 }
 
-// A card on which some cells read as they're listed, at every threshold.
-type WornCard { source: Card, stuck: Map<Int, Bool> }
-
-WornCard is Flash {
-  fn read(edit self, address: Address, threshold: Threshold, edit cells: Cells) -> Flash.read {
-    outcome = with Flash = edit @source { Flash.read(address, threshold, edit cells) }
-    force(@stuck, edit cells)
-    outcome
-  }
-}
-
-fn force(values: Map<Int, Bool>, edit cells: Cells) {
-  for cell, value in values { plain.force(edit cells, cell, value) }
-}
-
 // On every other page the bad cells are stuck. On the rest they're written wrong, and then fade.
 fn is_lost(trial: Trial, seed: Int) -> Bool {
   var rng = random.new(seed), wrong = Map<Int, Bool>()
@@ -58,10 +44,9 @@ fn is_lost(trial: Trial, seed: Int) -> Bool {
     wrong[cell] = not plain.is_one(cells, cell)
   }
 
-  force(wrong, edit cells)
-  var worn = WornCard { source: Card(seed), stuck: if seed % 2 == 0 { wrong } else { Map() } }
-  worn.source.write(0, cells)
-  worn.source.leave_in_drawer(trial.age_days)
+  for cell, value in wrong { plain.force(edit cells, cell, value) }
+  source = card_of([:exactly(cells)], trial.age_days, seed)
+  var worn = StuckCard { source, stuck: if seed % 2 == 0 { wrong } else { Map() } }
 
   var reader = Reader(usual_threshold)
   with Flash = edit worn {

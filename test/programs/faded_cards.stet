@@ -3,9 +3,13 @@
 
 import readlevels { Reader }
 import readlevels/card { Card, Physics, usual_threshold }
-import readlevels/flash { Address, Cells, Flash, Threshold }
+import readlevels/flash { Flash }
 import readlevels/rescue { Page, Rescue }
+import /test/support/cards { Content, WatchedCard, card_of }
 import /test/support/pages { photo }
+
+const seed = 3
+const all_good = List.filled(200, Content.good)
 
 fn main() {
   ten_years_old()
@@ -16,7 +20,7 @@ fn main() {
 }
 
 fn ten_years_old() {
-  var faded = card_of(good: 200, erased: 0, days: 3650), reader = Reader(usual_threshold)
+  var faded = card_of(all_good, days: 3650, seed), reader = Reader(usual_threshold)
   var intact = 0, reads = 0
   for address in u64(0)..200 {
     recovered = with Flash = edit faded { reader.recover(address, age_days: 3650, budget: 12) }
@@ -28,7 +32,8 @@ fn ten_years_old() {
 }
 
 fn mostly_erased() {
-  var faded = card_of(good: 50, erased: 150, days: 365)
+  contents = List.filled(50, Content.good) + List.filled(150, Content.erased)
+  var faded = card_of(contents, days: 365, seed)
   (_, reads) = one_at_a_time(faded, days: 365, budget: 12, most_reads: 10_000)
   Console.print("mostly erased, one at a time: {reads} reads")
 
@@ -41,7 +46,7 @@ fn mostly_erased() {
 }
 
 fn very_old() {
-  var faded = card_of(good: 200, erased: 0, days: 5110)
+  var faded = card_of(all_good, days: 5110, seed)
   (back, _) = one_at_a_time(faded, days: 5110, budget: 40, most_reads: 1000)
   Console.print("very old, one at a time: {back} back in 1000 reads")
 
@@ -56,18 +61,8 @@ fn very_old() {
   )
 }
 
-// A card that notes each read that it's asked for.
-type WatchedCard { source: Card, asked: List<(Address, Threshold)> = [] }
-
-WatchedCard is Flash {
-  fn read(edit self, address: Address, threshold: Threshold, edit cells: Cells) -> Flash.read {
-    @asked.push((address, threshold))
-    with Flash = edit @source { Flash.read(address, threshold, edit cells) }
-  }
-}
-
 fn added_before_any_run() {
-  var watched = WatchedCard { source: card_of(good: 200, erased: 0, days: 5110) }
+  var watched = WatchedCard { source: card_of(all_good, days: 5110, seed) }
   var twin = copy watched
   var reader = Reader(usual_threshold), grown = Rescue([], budget: 40)
   for page in all_pages(age_days: 5110) { grown.add_pages([page]) }
@@ -82,7 +77,7 @@ fn added_before_any_run() {
 // Without noise, a read doesn't depend on earlier ones. So a page that sat out some rounds, while
 // others used the decoder, has to end just as a single recovery from the same first threshold does.
 fn without_noise() {
-  var faded = card_of(good: 200, erased: 0, days: 5500, physics: Physics { read_noise: 0.0 })
+  var faded = card_of(all_good, days: 5500, seed, physics: Physics { read_noise: 0.0 })
   var reader = Reader(usual_threshold), job = Rescue(all_pages(age_days: 5500), budget: 24)
   with Flash = edit faded {
     late = job.run(edit reader, allowance: 10_000).filter(one => one.recovered.readings.size > 8)
@@ -93,14 +88,6 @@ fn without_noise() {
 
     Console.print("back after round one: {not late.is_empty()}, as in one recovery: {is_same}")
   }
-}
-
-fn card_of(good: u64, erased: u64, days: u32, physics: Physics = Physics {}) -> Card {
-  var faded = Card(seed: 3, physics)
-  for address in 0..good { faded.write(address, readlevels.encode(address, photo)) }
-  for address in good..good + erased { faded.write(address, [0xff; 4608]) }
-  faded.leave_in_drawer(days)
-  faded
 }
 
 fn all_pages(age_days: u32) -> List<Page> {

@@ -3,11 +3,12 @@
 import cores
 import random
 import readlevels { Memory, Reader, data_bytes, encode }
-import readlevels/card { Card, usual_threshold }
-import readlevels/flash { Address, Cells, Flash, Threshold }
+import readlevels/card { usual_threshold }
+import readlevels/flash { Cells, Flash }
 import readlevels/rescue { Page, Rescue }
+import /test/support/cards { WatchedCard, card_of }
+import /test/support/pages { photo }
 
-const old_photo = List.filled(data_bytes, u8(42))
 const budget = 12
 
 // The page is `age_days` old at the first run, and `days_between` pass after it's written again.
@@ -35,19 +36,19 @@ fn main() {
 type Kind = one_bit | one_byte | new_ending | all_random | cut_short | misplaced | erased | charged
 
 fn drawn_rewrite(kind: Kind, seed: Int) -> Rewrite {
-  var rng = random.new(seed), photo = old_photo
+  var rng = random.new(seed), changed = photo
   at = rng.below(data_bytes)
   match kind {
-    :one_bit => photo[at] ^= u8(1) << rng.below(8)
-    :one_byte | :cut_short => photo[at] ^= u8(rng.between(1, 255))
-    :new_ending => photo[at..].fill(0)
-    :all_random => photo = rng.bytes(data_bytes)
-    :misplaced => return Rewrite { cells: encode(1, photo), new_photo: none }
+    :one_bit => changed[at] ^= u8(1) << rng.below(8)
+    :one_byte | :cut_short => changed[at] ^= u8(rng.between(1, 255))
+    :new_ending => changed[at..].fill(0)
+    :all_random => changed = rng.bytes(data_bytes)
+    :misplaced => return Rewrite { cells: encode(1, changed), new_photo: none }
     :erased => return Rewrite { cells: [0xff; 4608], new_photo: none }
     :charged => return Rewrite { cells: [0; 4608], new_photo: none }
   }
 
-  var rewrite = rewrite_as(photo)
+  var rewrite = rewrite_as(changed)
   if kind is :cut_short { rewrite.cells[rng.between(4000, 4607)..].fill(0xff) }
   rewrite
 }
@@ -74,21 +75,9 @@ fn report(title: Str, outcomes: [Outcome]) {
   Console.print("{title}: {rescues} rescues, {wrong} gave wrong data, {broken} broke another rule")
 }
 
-// A card that notes each threshold that it's asked for.
-type WatchedCard { source: Card, asked: List<Threshold> = [] }
-
-WatchedCard is Flash {
-  fn read(edit self, address: Address, threshold: Threshold, edit cells: Cells) -> Flash.read {
-    @asked.push(threshold)
-    with Flash = edit @source { Flash.read(address, threshold, edit cells) }
-  }
-}
-
 fn outcome(trial: Trial, rewrite: Rewrite) -> Outcome {
-  var watched = WatchedCard { source: Card(trial.seed) }, reader = Reader(usual_threshold)
-  watched.source.write(0, encode(0, old_photo))
-  watched.source.leave_in_drawer(trial.age_days)
-
+  var watched = WatchedCard { source: card_of([:good], trial.age_days, trial.seed) }
+  var reader = Reader(usual_threshold)
   var job = Rescue([Page { address: 0, age_days: trial.age_days }], budget) catch _ {
     panic("the page is only listed once")
   }
