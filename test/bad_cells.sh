@@ -1,11 +1,8 @@
 #!/bin/sh
 # Checks that at most one page in 100 is lost at each of README.md's limits for bad cells.
-set -eu
+. test/support/steps.sh
 
-work=$(mktemp -d)
-trap 'rm -rf "$work"' EXIT
-
-stet build test/programs/bad_cells.stet -o "$work/bad_cells"
+build test/programs/bad_cells.stet
 
 # Each row is like "| 1,825 | 12 | 140 (0.38%) |".
 tr -d , < README.md | awk '/%\) [|]$/ { print $2, $4, $6 }' > "$work/limits"
@@ -13,7 +10,7 @@ test "$(wc -l < "$work/limits")" -eq 5
 
 status=0
 while read -r days budget cells; do
-  "$work/bad_cells" "$days" "$budget" "$cells" > "$work/printed"
+  "$work/program" "$days" "$budget" "$cells" > "$work/printed"
   read -r lost _ pages < "$work/printed"
   echo "$days days, a budget of $budget and $cells bad cells: $lost of $pages lost"
   test "$((lost * 100))" -le "$pages" || status=1

@@ -1,13 +1,8 @@
 #!/bin/sh
 # Tries a stuck bit in every eighth byte, a run of stuck bytes and four wrong cells, all over a page.
-set -eu
+. test/support/steps.sh
 
-work=$(mktemp -d)
-trap 'rm -rf "$work"' EXIT
-
-stet build test/programs/damaged_pages.stet -o "$work/damaged_pages"
-"$work/damaged_pages" > "$work/printed"
-diff - "$work/printed" <<END
+expect_output test/programs/damaged_pages.stet <<END
 a stuck bit in every eighth byte: one read loses 0 of 12800
 a run of stuck bytes: one read loses 0 of 55296
 four wrong cells: one read loses 0 of 73202

@@ -1,13 +1,8 @@
 #!/bin/sh
 # Rescues cards of 200 faded pages, which would take minutes in a test that isn't optimized.
-set -eu
+. test/support/steps.sh
 
-work=$(mktemp -d)
-trap 'rm -rf "$work"' EXIT
-
-stet build test/programs/faded_cards.stet -o "$work/faded_cards"
-"$work/faded_cards" > "$work/printed"
-diff - "$work/printed" <<END
+expect_output test/programs/faded_cards.stet <<END
 ten years old: 200 intact, in at most 3 reads a page: true
 mostly erased, one at a time: 1852 reads
 mostly erased, rescued: 202 reads, 50 back, 150 blank

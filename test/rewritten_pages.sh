@@ -1,13 +1,8 @@
 #!/bin/sh
 # Writes pages again in the middle of thousands of rescues, which mustn't hand over their old data.
-set -eu
+. test/support/steps.sh
 
-work=$(mktemp -d)
-trap 'rm -rf "$work"' EXIT
-
-stet build test/programs/rewritten_pages.stet -o "$work/rewritten_pages"
-"$work/rewritten_pages" > "$work/printed"
-diff - "$work/printed" <<END
+expect_output test/programs/rewritten_pages.stet <<END
 43s: 1598 rescues, 0 gave wrong data, 0 broke another rule
 one_bit: 444 rescues, 0 gave wrong data, 0 broke another rule
 one_byte: 444 rescues, 0 gave wrong data, 0 broke another rule
