@@ -2,7 +2,7 @@ import random
 import ./card { Card, Physics, usual_threshold }
 import ./code/parity
 import /test/support/cards { Content, StuckCard, WatchedCard, card_of, steady }
-import /test/support/pages { random_photo }
+import /test/support/pages { photo, random_photo }
 import /test/support/plain
 
 const eight_pages = List.filled(8, Content.random)
@@ -411,4 +411,34 @@ test "reads that make no physical sense give the right data or none" (
 
     expect recovered.data == random_photo(0)
   }
+}
+
+// A card whose first read gives all zeros, though it answers `done`.
+type GlitchingCard { source: Card, reads: Size = 0 }
+
+GlitchingCard is Flash {
+  fn read(edit self, address: Address, threshold: Threshold, edit cells: Cells) -> Flash.read {
+    outcome = with Flash = edit @source { Flash.read(address, threshold, edit cells) }
+    if @reads == 0 { cells.fill(0) }
+    @reads += 1
+    outcome
+  }
+}
+
+test "one bad read that the chip calls done can use up the budget"
+    with Flash = GlitchingCard { source: card_of([:good], days: 1000) } {
+  var reader = Reader(usual_threshold)
+  expect reader.recover(0, age_days: 1000, budget: 12) fails Unrecovered {
+    reason: :budget_spent,
+    ..,
+  }
+
+  expect Flash.reads == 12 and reader.memory == Memory(usual_threshold)
+}
+
+test "a large budget gets past such a read"
+    with Flash = GlitchingCard { source: card_of([:good], days: 1000) } {
+  var reader = Reader(usual_threshold)
+  recovered = reader.recover(0, age_days: 1000, budget: 256)
+  expect recovered.data == photo and recovered.readings.size > 12
 }

@@ -1,4 +1,4 @@
-import ./card { Physics, usual_threshold }
+import ./card { Card, Physics, usual_threshold }
 import ./flash { Threshold }
 import ./readlevels { data_bytes, encode }
 import /test/support/cards { WatchedCard, card_of, steady }
@@ -324,4 +324,81 @@ test "a page that's written again between two runs doesn't come back with its ol
   expect rescued.all(one => one.recovered.data == new_photo)
   expect rescued.size == 1
     or (rescue.state_of(0) == :lost(:budget_spent) and reader.memory == Memory(usual_threshold))
+}
+
+test "a card that's pulled out loses each waiting page, and those need a new rescue" {
+  var watched = WatchedCard { source: card_of([:good, :good, :good, :good, :good]), most_reads: 2 }
+  var reader = Reader(usual_threshold), rescue = Rescue(first_pages(5), budget: 12)
+  rescued = with Flash = edit watched { rescue.run(edit reader, allowance: 100) }
+  expect addresses_of(rescued) == [0, 1] and watched.asked.size == 5
+  for address in u64(2)..5 { expect rescue.state_of(address) == :lost(:flash_fault) }
+
+  watched.most_reads = none
+  with Flash = edit watched { expect rescue.run(edit reader, allowance: 100) == [] }
+  expect watched.asked.size == 5
+
+  var refusal = ""
+  rescue.add_pages(pages_at([3])) catch failure { refusal = "{failure}" }
+  expect refusal == "page 3 is listed twice"
+
+  var afresh = Rescue(pages_at([2, 3, 4]), budget: 12)
+  rest = with Flash = edit watched { afresh.run(edit reader, allowance: 100) }
+  expect addresses_of(rest) == [2, 3, 4] and rest.all(one => one.recovered.data == photo)
+  expect watched.asked.size == 5 + 3
+}
+
+test "a page that's written again and then lost comes back in a new recovery" {
+  new_photo = List.filled(data_bytes, u8(43))
+  var faded = card_of([:good], days: 5110, seed: 6)
+  var reader = Reader(usual_threshold), rescue = Rescue(first_pages(1, age_days: 5110), budget: 12)
+  with Flash = edit faded { expect rescue.run(edit reader, allowance: 5) == [] }
+
+  faded.write(0, encode(0, new_photo))
+  faded.leave_in_drawer(1000)
+  with Flash = edit faded {
+    expect rescue.run(edit reader, allowance: 100) == []
+    expect rescue.total_reads == 5 + 7 and rescue.state_of(0) == :lost(:budget_spent)
+    expect reader.memory == Memory(usual_threshold)
+
+    recovered = reader.recover(0, age_days: 1000, budget: 12)
+    expect thresholds_of(recovered.readings) == [128, 100] and recovered.data == new_photo
+  }
+}
+
+test "a page that's erased after its first read is lost, and never looks blank" {
+  var faded = card_of([:good], days: 3650, seed: 13)
+  var reader = Reader(usual_threshold), rescue = Rescue(first_pages(1, age_days: 3650), budget: 12)
+  with Flash = edit faded { expect rescue.run(edit reader, allowance: 3) == [] }
+
+  faded.write(0, [0xff; 4608])
+  var watched = WatchedCard { source: faded }
+  with Flash = edit watched { expect rescue.run(edit reader, allowance: 100) == [] }
+  expect watched.asked.size == 9
+  expect watched.seen[0].threshold == 90 and watched.seen[0].ones == 36_328
+  expect rescue.state_of(0) == :lost(:budget_spent) and reader.memory == Memory(usual_threshold)
+}
+
+test "a page that's under way keeps to its own search, whatever the reader learns meanwhile"
+    with Flash = card_of([:good, :good], days: 1000) {
+  var reader = Reader(usual_threshold), rescue = Rescue(first_pages(1, age_days: 1000), budget: 12)
+  expect rescue.run(edit reader, allowance: 1) == [] and rescue.thresholds_read(0) == [128]
+
+  expect thresholds_of(reader.recover(1, age_days: 1000, budget: 12).readings) == [128, 100]
+  expect reader.memory.get(1000) == 100
+
+  [rescued] = rescue.run(edit reader, allowance: 1) else panic("one page should come back")
+  expect rescued.address == 0 and rescued.recovered.data == photo
+  expect rescue.thresholds_read(0) == [128, 103] and reader.memory.get(1000) == 103
+}
+
+test "a huge address, age, budget and allowance are no trouble" {
+  page = Page { address: u64(Int.max_value()), age_days: u32.max_value() }
+  var fresh = Card(seed: 1)
+  fresh.write(page.address, encode(page.address, photo))
+
+  var reader = Reader(usual_threshold), rescue = Rescue([page], budget: 1 << 40)
+  rescued = with Flash = edit fresh { rescue.run(edit reader, allowance: 1 << 40) }
+  expect addresses_of(rescued) == [page.address] and rescued[0].recovered.data == photo
+  expect rescue.total_reads == 1 and rescue.thresholds_read(page.address) == [128]
+  expect reader.memory.get(page.age_days) == 128
 }
