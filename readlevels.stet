@@ -6,21 +6,15 @@
 
 pub module
 
-import ./code/decoder { Confidences, Decoder }
 import ./code/evidence
-import ./code/exact
-import ./code/flipper
 import ./code/matrix
 import ./code/page
-import ./code/parity
-import ./code/stuck
-import ./code/tracer
 import ./flash { Address, Cells, Flash, Threshold }
-import ./search/confidence
+import ./repair { Repairer }
 import ./search/memory { are_similar }
 import ./search/reading
 import ./search/steering
-import ./search/valley { Valley }
+import ./search/valley
 
 // The size of a page's data.
 pub const data_bytes = page.data_bytes
@@ -61,14 +55,10 @@ pub fn encode(address: Address, data: [u8]) -> Cells {
 
 // Reads the pages of one card. It holds about 250 KB of working memory, so keep it for the next
 // page.
-pub type Reader { pub memory: Memory, decoder: Decoder, confidences: Box<Confidences> }
+pub type Reader { pub memory: Memory, repairer: Repairer }
 
 pub fn Reader.new(usual_threshold: Threshold) -> Reader {
-  Reader {
-    memory: Memory(usual_threshold),
-    decoder: Decoder(),
-    confidences: Box.of([[i8(0); 64]; matrix.word_count]),
-  }
+  Reader { memory: Memory(usual_threshold), repairer: Repairer() }
 }
 
 // Reads a page until it can be repaired, but at most `budget` times in all, and remembers its best
@@ -225,7 +215,8 @@ internal fn Reader.advance(edit self, edit recovery: Recovery) -> Recovered? use
   recovery.readings.push(Reading(threshold, search.snapshots[latest]))
   estimate = valley.estimate(recovery.readings)
   if estimate is some(found)
-      and @repair(recovery.address, found, recovery.readings, search.snapshots) is some(cells)
+      and @repairer.repair(recovery.address, found, recovery.readings, search.snapshots)
+        is some(cells)
       and evidence.bears_out(search.snapshots[latest], cells)
       and page.verified_data(recovery.address, cells) is some(data) {
     best = steering.best_threshold(recovery.readings, found)
@@ -242,74 +233,4 @@ internal fn Reader.advance(edit self, edit recovery: Recovery) -> Recovered? use
   }
 
   none
-}
-
-// With fewer reads, a failed repair usually just needs another, and revising would waste time.
-const reads_before_revising = 4
-const max_revisions = 3
-
-// A decoder that stalls with no more failed checks than this has usually been misled by the parity.
-// A page that's simply too faded leaves more, so a higher limit would slow those down.
-const few_failures = 320
-
-// Returns cells that pass every parity check, if the reads so far are enough to find some.
-fn Reader.repair(
-  edit self,
-  address: Address,
-  found: Valley,
-  readings: [Reading],
-  snapshots: [Cells],
-) -> Cells? {
-  require not readings.is_empty(), snapshots.size == readings.size
-
-  claim if readings[readings.size - 1].failed_checks == 0 { result == snapshots[readings.size - 1] }
-
-  // No sum in the confidences or the decoder wraps around.
-  claim before exact.sum(a, b) { exact.fits(a + b) }
-  claim before exact.difference(a, b) { exact.fits(a - b) }
-
-  latest = readings.size - 1
-  if readings[latest].failed_checks == 0 { return snapshots[latest] }
-  if readings[latest].failed_checks <= flipper.most_failures
-      and flipper.repair(snapshots[latest]) is some(cells) {
-    return cells
-  }
-
-  if finish(address, snapshots[latest]) is some(cells) { return cells }
-
-  confidence.combine(found, readings, snapshots, edit @confidences.value)
-  if @decode_and_revise(address, readings.size) is some(cells) { return cells }
-
-  if parity.failed_checks(@decoder.last_guess()) <= few_failures {
-    confidence.doubt_parity(edit @confidences.value)
-    if @decode(address) is some(cells) { return cells }
-  }
-
-  // This comes last, since data that happens to undo the scrambling looks stuck too.
-  best = readings.find_min_by(taken => taken.failed_checks) else never
-  suspects = try stuck.suspects(snapshots[best])
-  confidence.combine(found, readings, snapshots, edit @confidences.value)
-  confidence.ignore(suspects, edit @confidences.value)
-  @decode_and_revise(address, readings.size)
-}
-
-fn Reader.decode_and_revise(edit self, address: Address, reads: Size) -> Cells? {
-  if @decode(address) is some(cells) { return cells }
-  if reads < reads_before_revising { return none }
-
-  for _ in 0..max_revisions {
-    confidence.revise(@decoder.last_guess(), edit @confidences.value)
-    if @decode(address) is some(cells) { return cells }
-  }
-
-  none
-}
-
-fn Reader.decode(edit self, address: Address) -> Cells? {
-  @decoder.repair(@confidences.value) else finish(address, @decoder.last_guess())
-}
-
-// Repairs cells that are nearly right, in the ways that the decoders get stuck on.
-fn finish(address: Address, cells: Cells) -> Cells? {
-  page.with_fresh_parity(address, cells) else tracer.repair(cells)
 }

@@ -1,5 +1,6 @@
 import random
 import ./card { Card, Physics, usual_threshold }
+import ./code/flipper
 import ./code/parity
 import /test/support/cards { Content, StuckCard, WatchedCard, card_of, steady }
 import /test/support/pages { photo, random_photo }

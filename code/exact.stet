@@ -1,4 +1,4 @@
-// Sums of bytes that take one instruction each, with no guard. `Reader.repair` claims that the
+// Sums of bytes that take one instruction each, with no guard. `Repairer.repair` claims that the
 // true answer always fits, so they never do wrap.
 //
 // A `proved require` would say that more simply, but each program that imports this package would

@@ -37,5 +37,12 @@ pub fn best(readings: [Reading]) -> Reading {
   claim readings.has(result)
   claim every other in readings { result.failed_checks <= other.failed_checks }
 
-  readings.min_by(reading => reading.failed_checks) else panic("there's at least one reading")
+  readings[find_best(readings)]
+}
+
+// Returns the position of that reading.
+pub fn find_best(readings: [Reading]) -> Size {
+  require not readings.is_empty()
+
+  readings.find_min_by(reading => reading.failed_checks) else panic("there's at least one reading")
 }
