@@ -10,6 +10,7 @@ import ./code/evidence
 import ./code/matrix
 import ./code/page
 import ./flash { Address, Cells, Flash, Threshold }
+import ./recovery { Recovery }
 import ./repair { Repairer }
 import ./search/memory { are_similar }
 import ./search/reading
@@ -55,7 +56,7 @@ pub fn encode(address: Address, data: [u8]) -> Cells {
 
 // Reads the pages of one card. It holds about 250 KB of working memory, so keep it for the next
 // page.
-pub type Reader { pub memory: Memory, repairer: Repairer }
+pub type Reader { pub memory: Memory, internal repairer: Repairer }
 
 pub fn Reader.new(usual_threshold: Threshold) -> Reader {
   Reader { memory: Memory(usual_threshold), repairer: Repairer() }
@@ -133,7 +134,7 @@ pub fn Reader.recover(edit self, address: Address, age_days: u32, budget: Size) 
       fail Unrecovered { reason, readings: recovery.readings }
     }
 
-    if @advance(edit recovery) is some(recovered) { return recovered }
+    if recovery.advance(edit self) is some(recovered) { return recovered }
   }
 }
 
@@ -151,86 +152,4 @@ spec fn are_the_reads(readings: [Reading]) -> Bool {
     and every Flash.read(_, threshold, cells) returned outcome {
       outcome is :fault or readings.has(Reading(threshold, cells))
     }
-}
-
-// The recovery of one page, which can be left between any two reads and carried on later.
-internal type Recovery {
-  pub readonly address: Address,
-  pub readonly age_days: u32,
-  pub readonly budget: Size,
-  pub readonly stage: Stage,
-  pub readonly readings: List<Reading> = [],
-}
-  claim @reads() <= @budget and @reads() <= 256
-  claim @readings.all_distinct(taken => Int(taken.threshold))
-  claim match @stage {
-    :unfinished(search) => @readings.size < @budget and search.follows(@readings)
-    :failed(:budget_spent) => @readings.size == @budget
-    :failed(:every_threshold_tried) => every tried: Threshold { steering.is_read(@readings, tried) }
-    :failed(:flash_fault) | :succeeded => true
-  }
-
-// Only a recovery that's unfinished holds any cells.
-internal type Stage = unfinished(Search) | succeeded | failed(Reason)
-
-// `snapshots` has the cells behind each reading. There's no `next_threshold` for the first read,
-// which goes by what's remembered when it's made.
-internal type Search { snapshots: List<Cells> = [], next_threshold: Threshold? = none }
-
-spec fn Search.follows(self, readings: [Reading]) -> Bool {
-  @snapshots.size == readings.size and match @next_threshold {
-    some(next) => not readings.is_empty() and not steering.is_read(readings, next)
-    none => readings.is_empty()
-  }
-}
-
-internal fn Recovery.new(address: Address, age_days: u32, budget: Size) -> Recovery {
-  stage: Stage = if budget == 0 { :failed(:budget_spent) } else { :unfinished(Search {}) }
-  Recovery { address, age_days, budget, stage }
-}
-
-// A fault is a read too, though it leaves no reading.
-internal spec fn Recovery.reads(self) -> Int {
-  @readings.size + Int(@stage is :failed(:flash_fault))
-}
-
-// Makes an unfinished recovery's next read, and returns the page if that brings it back.
-internal fn Reader.advance(edit self, edit recovery: Recovery) -> Recovered? uses Flash {
-  require recovery.stage is :unfinished(_)
-
-  :unfinished(search) = edit recovery.stage else never
-  threshold = search.next_threshold else @memory.suggest(recovery.age_days)
-
-  // There are only 256 thresholds to read.
-  spec thresholds = recovery.readings.map(taken => taken.threshold) + [threshold]
-  proof pigeonhole_in_range(thresholds, tried => Int(tried), 0, 256)
-
-  latest = search.snapshots.size
-  search.snapshots.push([0; matrix.page_bytes])
-  if Flash.read(recovery.address, threshold, edit search.snapshots[latest]) is :fault {
-    recovery.stage = :failed(:flash_fault)
-    return none
-  }
-
-  recovery.readings.push(Reading(threshold, search.snapshots[latest]))
-  estimate = valley.estimate(recovery.readings)
-  if estimate is some(found)
-      and @repairer.repair(recovery.address, found, recovery.readings, search.snapshots)
-        is some(cells)
-      and evidence.bears_out(search.snapshots[latest], cells)
-      and page.verified_data(recovery.address, cells) is some(data) {
-    best = steering.best_threshold(recovery.readings, found)
-    @memory.remember(recovery.age_days, best)
-    recovery.stage = :succeeded
-    return Recovered { data, threshold: best, readings: recovery.readings }
-  }
-
-  search.next_threshold = steering.next_threshold(recovery.readings, estimate)
-  if search.next_threshold is none {
-    recovery.stage = :failed(:every_threshold_tried)
-  } else if recovery.readings.size == recovery.budget {
-    recovery.stage = :failed(:budget_spent)
-  }
-
-  none
 }

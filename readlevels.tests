@@ -75,20 +75,6 @@ test "a recovery reports its reads, and remembers the valley"
   expect reader.memory.get(3650) == recovered.threshold
 }
 
-test "a recovery that's carried on a read at a time ends as an uninterrupted one does" {
-  var faded = card_of(eight_pages, days: 3650), twin = card_of(eight_pages, days: 3650)
-  var reader = Reader(usual_threshold), other = Reader(usual_threshold)
-  whole = with Flash = edit twin { other.recover(0, age_days: 3650, budget: 10) }
-
-  var recovery = Recovery(0, age_days: 3650, budget: 10)
-  with Flash = edit faded {
-    for _ in 1..whole.readings.size { expect reader.advance(edit recovery) is none }
-    expect reader.advance(edit recovery) == whole
-  }
-
-  expect recovery.stage is :succeeded
-}
-
 test "the next page starts at the valley's bottom, though the last read was up a slope" {
   var faded =
     card_of(eight_pages, days: 3650, seed: each(0..4), physics: Physics { page_variation: 0.0 })

@@ -11,7 +11,8 @@ part proofs/rescue
 import ./code/matrix
 import ./code/page { verified_data }
 import ./flash { Address, Flash, Threshold }
-import ./readlevels { Memory, Reader, Reading, Reason, Recovered, Recovery, is_borne_out }
+import ./readlevels { Memory, Reader, Reading, Reason, Recovered, is_borne_out }
+import ./recovery { Recovery }
 import ./search/memory { are_similar }
 import ./search/steering
 
@@ -468,7 +469,7 @@ fn Entry.read(edit self, edit reader: Reader) -> Recovered? uses Flash {
   claim (result is not none) == (@state() is :back)
 
   is_first = @recovery.readings.is_empty()
-  if reader.advance(edit @recovery) is some(recovered) { return recovered }
+  if @recovery.advance(edit reader) is some(recovered) { return recovered }
   @is_set_aside = is_first and @recovery.readings is [first] and first.ones >= least_blank_ones
   none
 }
