@@ -3,6 +3,8 @@
 //
 // List the pages in a `Rescue`, and call `run` with as many reads as you can spare, as often as you
 // like. Between runs, `add_pages` puts more on the list.
+//
+// The terms that the claims use are defined in proofs/rescue.stet.
 
 pub module
 
@@ -149,29 +151,6 @@ pub fn Rescue.add_pages(edit self, batch: [Page]) fails ListedTwice uses nothing
   }
 }
 
-pub spec fn Rescue.is_listed(self, address: Address) -> Bool { @entries.has(address) }
-
-// Whether this is `earlier` with the batch at the end of its list, unread and with the whole
-// budget.
-pub spec fn Rescue.extends(self, earlier: Rescue, batch: [Page]) -> Bool {
-  @entries.size == earlier.entries.size + batch.size
-    and (every address: Address {
-      if times_listed(batch, address) == 0 {
-        identical(@entries.get(address), earlier.entries.get(address))
-      } else {
-        @entries.get(address) is some(entry)
-          and entry.recovery.budget == earlier.budget
-          and entry.recovery.reads() == 0
-      }
-    })
-    and every at, page in batch {
-      @entries.get(page.address) is some(entry)
-        and entry.position == earlier.entries.size + at
-        and entry.recovery.age_days == page.age_days
-        and entry.state() == if earlier.budget == 0 { :lost(:budget_spent) } else { :waiting }
-    }
-}
-
 // The first address that's met for a second time.
 fn first_repeat(pages: [Page]) -> Address? {
   claim if result is some(address) {
@@ -191,10 +170,6 @@ fn first_repeat(pages: [Page]) -> Address? {
   }
 
   none
-}
-
-pub spec fn times_listed(pages: [Page], address: Address) -> Int {
-  pages.count(page => page.address == address)
 }
 
 // Reads until the allowance is spent or no page is waiting, and hands over the pages that came
@@ -240,73 +215,6 @@ pub fn Rescue.run(edit self, edit reader: Reader, allowance: Size) -> List<Rescu
   }
 
   rescued
-}
-
-pub spec fn Rescue.whole_budget(self) -> Int { @budget }
-
-// What's left of a page's budget. One that wasn't listed has none.
-pub spec fn Rescue.reads_left(self, address: Address) -> Int {
-  claim result >= 0
-
-  entry = @entries.get(address) else return 0
-  entry.recovery.budget - entry.recovery.reads()
-}
-
-// Whether a page's recovery is unfinished, and has no reading at this threshold.
-pub spec fn Rescue.may_read(self, address: Address, threshold: Threshold) -> Bool {
-  @entries.get(address) is some(entry)
-    and entry.recovery.stage is :unfinished(_)
-    and not steering.is_read(entry.recovery.readings, threshold)
-}
-
-// Whether each read since `earlier` came out of its page's budget, and can't be made again.
-pub spec fn Rescue.accounts_for_reads(self, earlier: Rescue) -> Bool {
-  every address: Address {
-    @reads_left(address) == earlier.reads_left(address) - Flash.read(address).calls.size
-      and every threshold: Threshold {
-        if @may_read(address, threshold) {
-          earlier.may_read(address, threshold) and not Flash.read(address, threshold) called
-        }
-      }
-  }
-}
-
-// Whether the same pages are listed, with the same budget.
-pub spec fn Rescue.has_list_of(self, earlier: Rescue) -> Bool {
-  @budget == earlier.budget
-    and every address: Address { @is_listed(address) == earlier.is_listed(address) }
-}
-
-spec fn Rescue.is_back(self, address: Address) -> Bool {
-  @entries.get(address) is some(entry) and entry.state() is :back
-}
-
-// Whether these are the pages that came back since `earlier`, each once, and the others stayed
-// back.
-spec fn Rescue.hands_over(self, rescued: [Rescued], earlier: Rescue) -> Bool {
-  every address: Address {
-    rescued.count(page => page.address == address)
-      == Int(@is_back(address)) - Int(earlier.is_back(address))
-  }
-}
-
-// Whether a page's data came from cells whose parity and checksum both passed, for its address,
-// and which its latest read bears out.
-spec fn is_verified(page: Rescued) -> Bool {
-  any verified_data(address, cells) returned verified {
-    address == page.address and verified == page.recovered.data and is_borne_out(address, cells)
-  }
-}
-
-// Whether each remembered threshold is as it was, or is that of a rescued page of a similar age.
-spec fn Rescue.learns_only_from(self, rescued: [Rescued], before: Memory, after: Memory) -> Bool {
-  every age: u32 {
-    after.get(age) == before.get(age) or any page in rescued {
-      after.get(age) == page.recovered.threshold
-        and @entries.get(page.address) is some(entry)
-        and are_similar(age, entry.recovery.age_days)
-    }
-  }
 }
 
 // Reads the page whose turn it is, and returns it if that brings it back.
@@ -401,14 +309,6 @@ pub fn Rescue.try_blank_pages(edit self) uses nothing {
     prove entry.is_set_aside and @roster.times_queued(entry.turn()) == 0
     entry.is_set_aside = false
     @roster.add(entry)
-  }
-}
-
-// Whether each page's recovery, and its place in the list, are just as they were.
-pub spec fn Rescue.has_recoveries_of(self, earlier: Rescue) -> Bool {
-  every address: Address {
-    identical(@entries.get(address)?.recovery, earlier.entries.get(address)?.recovery)
-      and @entries.get(address)?.position == earlier.entries.get(address)?.position
   }
 }
 
