@@ -18,6 +18,8 @@ import ./recovery { Recovery }
 import ./search/memory { are_similar }
 import ./search/steering
 
+// The claims below spell these two out, as the 8 and the 35,021 that README.md promises. If they
+// used the constants, a slip in one would change the claim too, and it would still be proved.
 const reads_per_round = 8
 
 // 95% of a page's cells, rounded up.
@@ -64,6 +66,7 @@ pub unique type Rescue {
 
 // `position` is the page's place in the caller's list.
 type Entry { position: Size, recovery: Recovery, is_set_aside: Bool = false }
+  // The number is meant to be independent of `least_blank_ones`.
   claim if @is_set_aside { @recovery.readings is [first] and first.ones >= 35_021 }
   claim if @is_set_aside { @recovery.stage is not (:succeeded | :failed(:flash_fault)) }
 
@@ -135,20 +138,20 @@ pub fn Rescue.add_pages(edit self, batch: [Page]) fails ListedTwice uses nothing
   }
 
   for at, page in batch {
-    invariant every address, entry in @entries { entry.recovery.address == address }
-    invariant every _, entry in @entries { entry.position < @entries.size }
-    invariant @roster.has_turns_of(@entries)
-    invariant @roster.has_blanks_of(@entries)
-    invariant @roster.has_counts_of(@entries) and @total_reads == reads_of(@entries)
     invariant @extends(old self, batch[..at])
 
     prove times_listed(batch, page.address) <= 1 and times_listed(batch[..at], page.address) == 0
-    prove not @entries.has(page.address)
-    recovery = Recovery(page.address, page.age_days, @budget)
-    entry = Entry { position: @entries.size, recovery }
-    @roster.add(entry)
-    @entries[page.address] = entry
+    @add_page(page)
   }
+}
+
+fn Rescue.add_page(edit self, page: Page) {
+  proved require not @entries.has(page.address)
+
+  recovery = Recovery(page.address, page.age_days, @budget)
+  entry = Entry { position: @entries.size, recovery }
+  @roster.add(entry)
+  @entries[page.address] = entry
 }
 
 // The first address that's met for a second time.
@@ -180,15 +183,12 @@ pub fn Rescue.run(edit self, edit reader: Reader, allowance: Size) -> List<Rescu
   claim Flash.read.calls.size == allowance or @counts().waiting == 0
   claim @total_reads == old @total_reads + Flash.read.calls.size
 
-  // It makes no read that this run or an earlier one has made, and charges each to its page.
+  // It makes no read that this run or an earlier one has made.
   claim before Flash.read(address, threshold, _) {
     (old self).may_read(address, threshold) and not Flash.read(address, threshold) called
   }
 
-  claim every address: Address {
-    Flash.read(address).calls.size <= (old self).reads_left(address)
-  }
-
+  // Each read comes out of what's left of its page's budget, which is never below 0.
   claim @accounts_for_reads(old self)
   claim @has_list_of(old self)
   claim never uses Flash except [Rescue.read_next]
@@ -225,7 +225,8 @@ fn Rescue.read_next(edit self, edit reader: Reader) -> Rescued? uses Flash {
   claim before Flash.read(address, threshold, _) { (old self).may_read(address, threshold) }
   claim @accounts_for_reads(old self)
 
-  // No waiting page is in a lower round, or earlier in the list and in the same round.
+  // No waiting page is in a lower round, or earlier in the list and in the same round. The 8 is
+  // meant to be independent of `reads_per_round`.
   claim before Flash.read(address, _, _) {
     (old @entries).get(address) is some(chosen)
       and chosen.state() is :waiting
@@ -295,21 +296,24 @@ pub fn Rescue.try_blank_pages(edit self) uses nothing {
   claim @counts().looks_blank == 0 and @total_reads == old @total_reads
   claim @has_recoveries_of(old self)
 
-  while @roster.set_aside.pop() is some(address) {
-    invariant every listed, entry in @entries { entry.recovery.address == listed }
-    invariant every _, entry in @entries { entry.position < @entries.size }
-    invariant @roster.has_turns_of(@entries)
-    invariant @roster.has_blanks_of(@entries)
-    invariant @roster.has_counts_of(@entries) and @total_reads == reads_of(@entries)
+  while not @roster.set_aside.is_empty() {
     invariant @has_recoveries_of(old self)
 
-    edit entry = @entries[address]
-
-    // The page had no turn in the queue, so it gets just the one.
-    prove entry.is_set_aside and @roster.times_queued(entry.turn()) == 0
-    entry.is_set_aside = false
-    @roster.add(entry)
+    @try_last_blank_page()
   }
+}
+
+// It's inline so that the compiler can see that the loop above ends.
+inline fn Rescue.try_last_blank_page(edit self) {
+  require not @roster.set_aside.is_empty()
+
+  address = @roster.set_aside.pop() else never
+  edit entry = @entries[address]
+
+  // The page had no turn in the queue, so it gets just the one.
+  prove entry.is_set_aside and @roster.times_queued(entry.turn()) == 0
+  entry.is_set_aside = false
+  @roster.add(entry)
 }
 
 // Returns none if the page wasn't listed.

@@ -44,5 +44,7 @@ pub fn best(readings: [Reading]) -> Reading {
 pub fn find_best(readings: [Reading]) -> Size {
   require not readings.is_empty()
 
+  claim result < readings.size
+
   readings.find_min_by(reading => reading.failed_checks) else panic("there's at least one reading")
 }
