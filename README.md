@@ -1,5 +1,5 @@
 # readlevels
-A Stet package that rescues faded flash pages. It rereads a page at different thresholds, and judges each by how many sparse parity checks fail, without knowing the data. It narrows in on the valley between the charge levels, combines the reads into a confidence for each bit, and repairs the weakest. If repairs keep failing, it revises those confidences by what each attempt found, and sets aside cells that look stuck. It then remembers the threshold for other pages of a similar age.
+A Stet package that rescues faded flash pages. It rereads a page at different thresholds, and judges each by how many sparse parity checks fail, without knowing the data. It narrows in on the valley between the charge levels, combines the reads into a confidence for each bit, and repairs the weakest. If repairs keep failing, it revises those confidences by what each attempt found, and ignores cells that look stuck. It then remembers the threshold for other pages of a similar age.
 
 ## Using it
 Add the package with `stet add PATH/TO/THIS/FOLDER local/readlevels`.
@@ -39,7 +39,7 @@ intact: true, reads: 1
 | `flash.Flash` | The port that reads a page at one of 256 thresholds. Provide it to use your own chip or model. |
 | `card.Card` | A simulated card. Its `Physics` sets its levels, fading and noise. |
 
-demo/main.stet reads a card back over twenty years, and charts one rescue. To build and run it: `stet build demo/main.stet -o tmp/demo && tmp/demo`.
+demo/main.stet reads a card back over twenty years, and charts one recovery. To build and run it: `stet build demo/main.stet -o tmp/demo && tmp/demo`.
 
 code/ has the page format, the decoders and the tests of a read for stuck cells and for bearing data out, and search/ has the valley, the steering, the confidences and the memory.
 

@@ -1,8 +1,8 @@
-// Rescues faded flash pages, by counting the parity checks that fail at different read thresholds
+// Recovers faded flash pages, by counting the parity checks that fail at different read thresholds
 // and steering toward the best one.
 //
 // Store each page as `encode` makes it. To read it, provide the Flash port and call
-// `Reader.recover`.
+// `Reader.recover`. To share your reads among many pages, see rescue.stet.
 
 pub module
 

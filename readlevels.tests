@@ -14,7 +14,7 @@ test "a new page takes one read" with Flash = card_of(eight_pages) {
   expect recovered.data == random_photo(0) and recovered.threshold == usual_threshold
 }
 
-test "a light fault that the shortcut gets stuck on still takes one read" {
+test "two wrong cells that the flipper gives up on still take one read" {
   // These neighbors in the parity staircase hide each other from the check that they share.
   var cells = encode(0, random_photo(0))
   for word in [530, 531] { plain.flip(edit cells, word * 64) }
@@ -91,7 +91,7 @@ test "the next page starts at the valley's bottom, though the last read was up a
   }
 }
 
-test "after one rescue, pages of a similar age take one read"
+test "after one recovery, pages of a similar age take one read"
     with Flash = card_of(eight_pages, days: 730) {
   var reader = Reader(usual_threshold)
   expect reader.recover(0, age_days: 730, budget: 10).readings.size > 1
@@ -110,7 +110,8 @@ test "a read of nonsense doesn't draw the remembered threshold away from a good 
   }
 }
 
-// An address's earlier cells pass both of its checks, so no claim would notice if they were reused.
+// An address's earlier cells pass both of its checks. `is_borne_out` guards against handing those
+// over, but no claim says that the new ones do come back.
 test "a page that was written again comes back with its new data, and not its old" {
   days = each(u32(0), 1825, 3650)
   var faded = Card(seed: 1), reader = Reader(usual_threshold)

@@ -24,7 +24,7 @@ fn main() {
 
   camera_card.write(0, readlevels.encode(0, photo(0)))
   camera_card.leave_in_drawer(10 * 365)
-  with Flash = edit camera_card { print_rescue(0, years: 10) }
+  with Flash = edit camera_card { print_recovery(0, years: 10) }
 }
 
 fn photo(address: Address) -> List<u8> {
@@ -58,7 +58,7 @@ fn print_survey(years: u32) {
   Console.print(columns.join("  "))
 }
 
-fn print_rescue(address: Address, years: u32) {
+fn print_recovery(address: Address, years: u32) {
   var reader = Reader(usual_threshold)
   page = reader.recover(address, years * 365, budget)
 
