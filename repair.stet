@@ -96,7 +96,7 @@ fn Repairer.decode_once(edit self, address: Address) -> Cells? {
 
 // Follows a decoding that failed. It revises the confidences by that one's last guess and decodes
 // again, a few times over.
-fn Repairer.revise_and_retry(edit self, address: Address, reads: Size) -> Cells? {
+inline fn Repairer.revise_and_retry(edit self, address: Address, reads: Size) -> Cells? {
   if reads < reads_before_revising { return none }
 
   for _ in 0..max_revisions {
