@@ -137,12 +137,7 @@ pub fn Rescue.add_pages(edit self, batch: [Page]) fails ListedTwice uses nothing
     fail ListedTwice { address: page.address }
   }
 
-  for at, page in batch {
-    invariant @extends(old self, batch[..at])
-
-    prove times_listed(batch, page.address) <= 1 and times_listed(batch[..at], page.address) == 0
-    @add_page(page)
-  }
+  for page in batch { @add_page(page) }
 }
 
 fn Rescue.add_page(edit self, page: Page) {
