@@ -183,9 +183,17 @@ pub fn Rescue.run(edit self, edit reader: Reader, allowance: Size) -> List<Rescu
     (old self).may_read(address, threshold) and not Flash.read(address, threshold) called
   }
 
-  // Each read comes out of what's left of its page's budget, which is never below 0.
+  // No page goes beyond its budget. That follows from the next claim too, but a caller's proof
+  // would need a long search to see it.
+  claim every address: Address {
+    Flash.read(address).calls.size <= (old self).reads_left(address)
+  }
+
+  // These say what's left for later runs, so that a proof can follow a whole rescue.
   claim @accounts_for_reads(old self)
   claim @has_list_of(old self)
+
+  // Every read is made by `read_next`, which claims their order.
   claim never uses Flash except [Rescue.read_next]
 
   // It hands over each page that came back, once, and only those pages alter the memory.
