@@ -3,7 +3,7 @@
 import random
 import /code/matrix { Cells, groups, page_bytes }
 
-pub fn is_one(cells: [u8], cell: Int) -> Bool { ((cells[cell / 8] >> (cell % 8)) & 1) == 1 }
+pub fn is_one(cells: Cells, cell: Int) -> Bool { ((cells[cell / 8] >> (cell % 8)) & 1) == 1 }
 
 pub fn flip(edit cells: Cells, cell: Int) { cells[cell / 8] ^= u8(1) << (cell % 8) }
 
